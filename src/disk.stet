@@ -1,0 +1,189 @@
+// The simulated disk: three pages of accounts, and then a log. This module has their bytes.
+//
+// Numbers are big-endian, so that they read from left to right in a hex dump.
+//
+//   A page     0 'P'   1 letter   2 stamp   4 CRC-32 of the other bytes
+//              8, 16 and 24 an account each: a name of six bytes, and a balance of two
+//   A record   0 number   2 kind   3 transaction   4 page letter   5 slot   6 amount
+//              8 the record that it undoes   12 CRC-32 of the bytes before it
+//              An image has its page's three balances at 6, 8 and 10.
+import arrays
+import crc
+
+pub const sector_size = 8  // The most that the disk writes all or nothing.
+pub const page_size = 32
+pub const record_size = 16
+pub const page_count = 3
+pub const slot_count = 3
+pub const log_start = page_count * page_size
+
+pub type PageNumber = Int where 0 <= it < page_count
+pub type Slot = Int where 0 <= it < slot_count
+pub type Transaction = u8
+pub type Balances = [i16; slot_count]
+pub type PageBytes = [u8; page_size]
+pub type RecordBytes = [u8; record_size]
+
+// A log sequence number. The first record is 1, and a page that nothing has changed is stamped 0.
+pub type Lsn = Int where 0 <= it <= 0xffff
+
+pub data Account { page: PageNumber, slot: Slot }
+pub data Change { transaction: Transaction, account: Account, amount: i16 }
+
+pub type Record =
+  | update(Change)
+  | compensation(Change, undoes: Lsn)
+  | commit(Transaction)
+  | abort(Transaction)
+  | image(PageNumber, Balances)
+  | torn(RecordBytes)  // Its checksum fails, so it counts for nothing, whatever it looks like.
+
+// `bad_checksum` is the checksum that's stored in a page whose other bytes don't match it.
+pub data Page { stamp: Lsn, balances: Balances, bad_checksum: u32? = none }
+
+pub data Database { pages: [Page; page_count], log: List<Record> }
+
+pub type Malformed {}
+
+const names: List<Text> = [
+  "Ana", "Beto", "Camila", "Diego", "Elena", "Felipe", "Gloria", "Hugo", "Irene",
+]
+
+pub fn Account.name(self) -> Str { names[@page * slot_count + @slot] }
+
+pub fn accounts() -> List<Account> {
+  List.filled_by(names.size, at => Account { page: at / slot_count, slot: at % slot_count })
+}
+
+pub fn page_letter(number: PageNumber) -> u8 { u8('A') + u8(number) }
+
+pub fn page_with_letter(letter: u8) -> PageNumber? { PageNumber.of(Int(letter) - Int('A')) }
+
+pub fn Page.is_torn(self) -> Bool { @bad_checksum is not none }
+
+pub fn Record.change(self) -> Change? {
+  match self {
+    :update(change) | :compensation(change, _) => change
+    :commit(_) | :abort(_) | :image(_, _) | :torn(_) => none
+  }
+}
+
+// The page that redoing this record would write.
+pub fn Record.page(self) -> PageNumber? {
+  if self is :image(number, _) { number } else { @change()?.account.page }
+}
+
+pub fn balance_offset(slot: Slot) -> Size { sector_size * (slot + 2) - 2 }
+
+// The checksum that a page with these bytes ought to have.
+pub fn page_checksum(bytes: PageBytes) -> u32 { crc.crc32(crc.crc32(0, bytes[..4]), bytes[8..]) }
+
+pub fn record_checksum(bytes: RecordBytes) -> u32 { crc.crc32(0, bytes[..12]) }
+
+pub fn encode_page(number: PageNumber, page: Page) -> PageBytes {
+  var bytes = [u8(' '); page_size]
+  bytes[0] = 'P'
+  bytes[1] = page_letter(number)
+  bytes.store_be16(2, u16(page.stamp))
+  for slot in 0..slot_count {
+    name = Account { page: number, slot }.name()
+    start = sector_size * (slot + 1)
+    bytes[start..start + name.size].copy_from(name)
+  }
+
+  for slot, balance in page.balances { bytes.store_be16(balance_offset(slot), u16.wrap(balance)) }
+  bytes.store_be32(4, page.bad_checksum else page_checksum(bytes))
+  bytes
+}
+
+pub fn decode_page(bytes: PageBytes) -> Page {
+  stored = bytes.load_be32(4)
+  Page {
+    stamp: bytes.load_be16(2),
+    balances: arrays.map([0, 1, 2], slot => load_amount(bytes, balance_offset(slot))),
+    bad_checksum: if stored == page_checksum(bytes) { none } else { stored },
+  }
+}
+
+pub fn encode_record(lsn: Lsn, record: Record) -> RecordBytes {
+  var bytes = [u8(0); record_size]
+  bytes.store_be16(0, u16(lsn))
+  match record {
+    :update(change) => store_change(edit bytes, 'U', change)
+    :compensation(change, undoes) => {
+      store_change(edit bytes, 'R', change)
+      bytes.store_be16(8, u16(undoes))
+    }
+    :commit(transaction) => (bytes[2], bytes[3]) = ('C', transaction)
+    :abort(transaction) => (bytes[2], bytes[3]) = ('A', transaction)
+    :image(number, balances) => {
+      (bytes[2], bytes[4]) = ('I', page_letter(number))
+      for slot, balance in balances { bytes.store_be16(6 + 2 * slot, u16.wrap(balance)) }
+    }
+    :torn(raw) => return raw
+  }
+
+  bytes.store_be32(12, record_checksum(bytes))
+  bytes
+}
+
+fn store_change(edit bytes: RecordBytes, kind: u8, change: Change) {
+  bytes[2] = kind
+  bytes[3] = change.transaction
+  bytes[4] = page_letter(change.account.page)
+  bytes[5] = u8(change.account.slot)
+  bytes.store_be16(6, u16.wrap(change.amount))
+}
+
+// Returns none if the checksum holds but the fields mean nothing, which no crash can cause.
+pub fn decode_record(bytes: RecordBytes) -> Record? {
+  if bytes.load_be32(12) == record_checksum(bytes) { apparent_record(bytes) } else { :torn(bytes) }
+}
+
+// What these bytes look like to a reader who doesn't test their checksum.
+pub fn apparent_record(bytes: RecordBytes) -> Record? {
+  match bytes[2] {
+    'U' => :update(try load_change(bytes))
+    'R' => :compensation(try load_change(bytes), bytes.load_be16(8))
+    'C' => :commit(bytes[3])
+    'A' => :abort(bytes[3])
+    'I' => :image(
+      try page_with_letter(bytes[4]),
+      arrays.map([6, 8, 10], at => load_amount(bytes, at)),
+    )
+    else => none
+  }
+}
+
+fn load_change(bytes: RecordBytes) -> Change? {
+  account = Account { page: try page_with_letter(bytes[4]), slot: try Slot.of(bytes[5]) }
+  Change { transaction: bytes[3], account, amount: load_amount(bytes, 6) }
+}
+
+fn load_amount(bytes: [u8], at: Size) -> i16 { i16.wrap(bytes.load_be16(at)) }
+
+pub fn Database.encode(self) -> List<u8> {
+  var bytes = List<u8>()
+  for number, page in @pages { bytes.extend(encode_page(number, page)) }
+  for index, record in @log { bytes.extend(encode_record(index + 1, record)) }
+  bytes
+}
+
+pub fn decode(bytes: [u8]) -> Database {
+  if bytes.size < log_start or (bytes.size - log_start) % record_size != 0 { fail Malformed {} }
+
+  pages = arrays.map([0, 1, 2], number => {
+    var raw = [u8(0); page_size]
+    raw.copy_from(bytes[number * page_size..(number + 1) * page_size])
+    decode_page(raw)
+  })
+
+  var log = List<Record>()
+  for chunk in bytes[log_start..].chunks(record_size) {
+    var raw = [u8(0); record_size]
+    raw.copy_from(chunk)
+    log.push(decode_record(raw) else fail Malformed {})
+  }
+
+  Database { pages, log }
+}
