@@ -1,0 +1,131 @@
+// What redo and undo do to a disk, and what a textbook recovery would make of it. Nothing here
+// asks whether a step is wise.
+//
+// Records hold amounts and not balances, so applying one twice, or never, always shows.
+import ./disk { Account, Change, Database, Lsn, Page, PageNumber, Record, Transaction }
+
+pub type Step = redo(Lsn) | skip(Lsn) | undo(Lsn) | done
+
+pub Step is Shown {
+  fn text(self) -> Text {
+    match self {
+      :redo(lsn) => "redo {lsn}"
+      :skip(lsn) => "skip {lsn}"
+      :undo(lsn) => "undo {lsn}"
+      :done => "done"
+    }
+  }
+}
+
+// Returns the number of the first record that matches.
+pub fn find(log: [Record], matches: fn(Record) -> Bool) -> Lsn? {
+  Lsn(1 + try log.find_where(matches))
+}
+
+// Returns the numbers of all the records that match, in order.
+pub fn find_all(log: [Record], matches: fn(Lsn, Record) -> Bool) -> List<Lsn> {
+  var found = List<Lsn>()
+  for index, record in log {
+    if matches(index + 1, record) { found.push(index + 1) }
+  }
+
+  found
+}
+
+pub fn is_committed(log: [Record], transaction: Transaction) -> Bool {
+  log.has(:commit(transaction))
+}
+
+fn compensates(record: Record, lsn: Int) -> Bool {
+  record is :compensation(_, undoes) and undoes == lsn
+}
+
+pub fn compensation_for(log: [Record], lsn: Lsn) -> Lsn? {
+  find(log, record => compensates(record, lsn))
+}
+
+// An update is loose if it never committed, and nothing has compensated for it yet.
+pub fn is_loose(log: [Record], lsn: Lsn) -> Bool {
+  log[lsn - 1] is :update(change)
+    and not is_committed(log, change.transaction)
+    and not log.any(record => compensates(record, lsn))
+}
+
+pub fn loose_updates(log: [Record]) -> List<Lsn> { find_all(log, (lsn, _) => is_loose(log, lsn)) }
+
+// The changes to a page that come after a stamp, which a page with that stamp doesn't hold.
+pub fn changes_after(log: [Record], number: PageNumber, stamp: Lsn) -> List<Lsn> {
+  find_all(log, (lsn, record) => lsn > stamp and record.change()?.account.page == number)
+}
+
+// The page that redo starts from: the one on the disk, or if that's torn, its latest image.
+// Returns none if it's torn and has no image.
+pub fn starting_page(database: Database, number: PageNumber) -> Page? {
+  if not database.pages[number].is_torn() { return database.pages[number] }
+  for index, record in reverse database.log {
+    if record is :image(pictured, balances) and pictured == number {
+      return Page { stamp: index + 1, balances }
+    }
+  }
+
+  none
+}
+
+// The balance that a textbook recovery would reach. It redoes every change after the starting
+// page's stamp, and then undoes every loose update.
+pub fn recovered_balance(database: Database, account: Account) -> Int? {
+  page = try starting_page(database, account.page)
+  var balance = Int(page.balances[account.slot])
+  for index, record in database.log {
+    if record.change() is some(change) and change.account == account {
+      if index + 1 > page.stamp { balance += change.amount }
+      if is_loose(database.log, index + 1) { balance -= change.amount }
+    }
+  }
+
+  balance
+}
+
+// The steps of that recovery, up to but not including `done`.
+pub fn textbook_steps(database: Database) -> List<Step> {
+  var needed = List<Lsn>()
+  for number, page in database.pages {
+    start = starting_page(database, number) else panic("a torn page has an image")
+    if page.is_torn() { needed.push(start.stamp) }
+    needed.append(changes_after(database.log, number, start.stamp))
+  }
+
+  needed.sorted().map(lsn => Step.redo(lsn))
+    + loose_updates(database.log).reversed().map(lsn => Step.undo(lsn))
+}
+
+// Writes a record to its page, if it has one, with the record's number as the stamp. The page gets
+// a fresh checksum, as it would in a real database, so this can hide that it was torn.
+pub fn redo(edit database: Database, lsn: Lsn) {
+  match database.log[lsn - 1] {
+    :update(change) | :compensation(change, _) => {
+      var balances = database.pages[change.account.page].balances
+      balances[change.account.slot] += change.amount
+      database.pages[change.account.page] = Page { stamp: lsn, balances }
+    }
+    :image(number, balances) => database.pages[number] = Page { stamp: lsn, balances }
+    :commit(_) | :abort(_) | :torn(_) => {}
+  }
+}
+
+// The first of an undo's two writes, which logs the opposite change.
+pub fn log_compensation(edit database: Database, lsn: Lsn) {
+  change = database.log[lsn - 1].change() else panic("only a change is undone")
+  database.log.push(:compensation(Change { ..change, amount: -change.amount }, lsn))
+}
+
+pub fn apply(edit database: Database, step: Step) {
+  match step {
+    :redo(lsn) => redo(edit database, lsn)
+    :undo(lsn) => {
+      log_compensation(edit database, lsn)
+      redo(edit database, database.log.size)
+    }
+    :skip(_) | :done => {}
+  }
+}
