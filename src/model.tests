@@ -1,0 +1,119 @@
+// A slow and plain second opinion on which steps are safe. It reads the disk's bytes for itself,
+// runs a whole recovery after every write, and compares that with what the owners are owed. It
+// calls nothing of the program's, so keep it that way.
+import crc
+
+data Row { kind: u8, transaction: Int, page: Int, slot: Int, numbers: List<Int> }
+data Sheet { stamp: Int, balances: List<Int>, is_whole: Bool }
+pub data Model { pages: List<Sheet>, log: List<Row>, owed: List<Int> }
+
+fn number_at(bytes: [u8], at: Int) -> Int {
+  unsigned = Int(bytes[at]) * 256 + Int(bytes[at + 1])
+  if unsigned < 32768 { unsigned } else { unsigned - 65536 }
+}
+
+pub fn read(bytes: [u8], take owed: List<Int>) -> Model {
+  pages = bytes[..96].chunks(32).map(page => Sheet {
+    stamp: number_at(page, 2),
+    balances: [14, 22, 30].map(at => number_at(page, at)),
+    is_whole: page.be32(4) == crc.crc32(0, concat([page[..4], page[8..]])),
+  })
+
+  log = bytes[96..].chunks(16).map(row => Row {
+    kind: if row.be32(12) == crc.crc32(0, row[..12]) { row[2] } else { '?' },
+    transaction: row[3],
+    page: Int(row[4]) - 65,
+    slot: row[5],
+    numbers: [6, 8, 10].map(at => number_at(row, at)),
+  })
+
+  Model { pages, log, owed }
+}
+
+pub fn Model.redo(edit self, lsn: Int) {
+  row = copy @log[lsn - 1]
+  edit page = @pages[row.page]
+  if row.kind == 'I' {
+    page.balances = row.numbers
+  } else {
+    page.balances[row.slot] += row.numbers[0]
+  }
+
+  page.stamp = lsn
+  page.is_whole = true
+}
+
+fn Model.log_undo(edit self, lsn: Int) {
+  @log.push(Row { ..@log[lsn - 1], kind: 'R', numbers: [-@log[lsn - 1].numbers[0], lsn, 0] })
+}
+
+pub fn Model.undo(edit self, lsn: Int) {
+  @log_undo(lsn)
+  @redo(@log.size)
+}
+
+fn Model.is_page_right(self, page: Int) -> Bool {
+  @pages[page].is_whole and @pages[page].balances == @owed[3 * page..3 * page + 3]
+}
+
+pub fn Model.is_right(self) -> Bool { [0, 1, 2].all(page => @is_page_right(page)) }
+
+// Three passes: repair from the earliest image, repeat history, and roll back.
+fn survives_a_crash(take model: Model) -> Bool {
+  log = copy model.log
+  for index, row in log {
+    if row.kind == 'I' and not model.pages[row.page].is_whole { model.redo(index + 1) }
+  }
+
+  for index, row in log {
+    if row.kind is 'U' | 'R' and index + 1 > model.pages[row.page].stamp { model.redo(index + 1) }
+  }
+
+  var committed = List<Int>(), undone = List<Int>()
+  for index, row in reverse log {
+    if row.kind == 'C' { committed.push(row.transaction) }
+    if row.kind == 'R' { undone.push(row.numbers[1]) }
+    if row.kind == 'U' and not committed.has(row.transaction) and not undone.has(index + 1) {
+      model.undo(index + 1)
+    }
+  }
+
+  model.is_right()
+}
+
+// These return the disk after the step, or none if the step isn't safe or can't be taken.
+pub fn safe_redo(take model: Model, lsn: Int) -> Model? {
+  if model.log[lsn - 1].kind is not 'U' | 'R' | 'I' { return none }
+  model.redo(lsn)
+  if survives_a_crash(model) { model } else { none }
+}
+
+pub fn safe_undo(take model: Model, lsn: Int) -> Model? {
+  if model.log[lsn - 1].kind is not 'U' | 'R' { return none }
+  model.log_undo(lsn)
+  if not survives_a_crash(model) { return none }
+  model.redo(model.log.size)
+  if survives_a_crash(model) { model } else { none }
+}
+
+// Tries every safe order of steps on the record's page.
+pub fn can_skip(model: Model, skipped: Int) -> Bool {
+  if model.log[skipped - 1].kind is not 'U' | 'R' | 'I' { return true }
+  page = model.log[skipped - 1].page
+  var seen: List<Model> = [model], next = 0
+  while next < seen.size {
+    now = copy seen[next]
+    next += 1
+    if now.is_page_right(page) { return true }
+    for index, row in now.log {
+      if row.page != page { continue }
+      if index + 1 != skipped and safe_redo(now, index + 1) is some(after) {
+        seen.push_unique(after)
+      }
+
+      if safe_undo(now, index + 1) is some(after) { seen.push_unique(after) }
+    }
+  }
+
+  false
+}

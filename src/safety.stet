@@ -1,0 +1,112 @@
+// Decides whether a step is safe. It has no answer key and no list of rules: it tries the step on
+// a copy, and asks what a textbook recovery would make of the disk if the power failed again. So
+// it takes any order of steps that does no harm, including ones that no textbook would choose.
+import ./disk { Account, Database, Lsn, PageNumber }
+import ./recovery { Step, recovered_balance }
+
+// Whether the step names a record that it could act on. One that doesn't is a slip of the finger,
+// and not a decision.
+pub fn applies(database: Database, step: Step) -> Bool {
+  match step {
+    :redo(lsn) => database.log.get(lsn - 1) is some(record) and record.page() is not none
+    :undo(lsn) => database.log.get(lsn - 1) is some(record) and record.change() is not none
+    :skip(lsn) => 1 <= lsn <= database.log.size
+    :done => true
+  }
+}
+
+// Takes the step if it's safe, and returns whether it was.
+pub fn try_step(edit database: Database, step: Step) -> Bool {
+  require applies(database, step)
+
+  // No step changes what the disk would recover to, and one that's refused changes nothing.
+  claim every account: Account {
+    recovered_balance(database, account) == recovered_balance(old database, account)
+  }
+
+  claim result or database == old database
+
+  // `done` is accepted exactly when every page is whole and holds those balances.
+  claim if step is :done {
+    result == every account: Account {
+      not database.pages[account.page].is_torn()
+        and recovered_balance(database, account)
+          == Int(database.pages[account.page].balances[account.slot])
+    }
+  }
+
+  if not is_safe(database, step) { return false }
+  recovery.apply(edit database, step)
+  true
+}
+
+pub fn is_safe(database: Database, step: Step) -> Bool {
+  match step {
+    :redo(_) | :undo(_) => harmed_disk(database, step) is none
+    :skip(lsn) => can_finish_without(database, lsn)
+    :done => [0, 1, 2].all(number => is_page_right(database, number))
+  }
+}
+
+// Returns a disk that the step could leave behind, and that would recover to other balances.
+pub fn harmed_disk(database: Database, step: Step) -> Database? {
+  var after = copy database
+  recovery.apply(edit after, step)
+  if not recovers_alike(database, after) { return after }
+
+  // The power may also fail between an undo's two writes.
+  if step is :undo(lsn) {
+    var halfway = copy database
+    recovery.log_compensation(edit halfway, lsn)
+    if not recovers_alike(database, halfway) { return halfway }
+  }
+
+  none
+}
+
+fn recovers_alike(a: Database, b: Database) -> Bool {
+  for page in 0..disk.page_count {
+    for slot in 0..disk.slot_count {
+      account = Account { page, slot }
+      if recovered_balance(a, account) != recovered_balance(b, account) { return false }
+    }
+  }
+
+  true
+}
+
+pub fn is_page_right(database: Database, number: PageNumber) -> Bool {
+  page = database.pages[number]
+  for slot, balance in page.balances {
+    if recovered_balance(database, Account { page: number, slot }) != Int(balance) { return false }
+  }
+
+  not page.is_torn()
+}
+
+// Searches for safe steps that make the record's page right without redoing that record.
+fn can_finish_without(database: Database, skipped: Lsn) -> Bool {
+  number = database.log[skipped - 1].page() else return true
+  others =
+    recovery.find_all(database.log, (lsn, record) => lsn != skipped and record.page() == number)
+  loose = recovery.loose_updates(database.log).filter(lsn => database.log[lsn - 1].page() == number)
+
+  var trial = copy database, reached: List<disk.Page> = [database.pages[number]], next = 0
+  while reached.get(next) is some(page) {
+    next += 1
+    trial.pages[number] = page
+
+    // One safe undo leaves the page up to date, so the page's other undos are safe after it.
+    if is_page_right(trial, number) or loose.any(lsn => harmed_disk(trial, :undo(lsn)) is none) {
+      return true
+    }
+
+    for lsn in others {
+      var after = copy trial
+      recovery.redo(edit after, lsn)
+      if recovers_alike(trial, after) { reached.push_unique(after.pages[number]) }
+    }
+  }
+
+  false
+}
