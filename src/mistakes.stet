@@ -1,0 +1,135 @@
+// Names what's wrong with an unsafe step. It never decides whether a step is unsafe.
+import ./disk { Database, Lsn, PageNumber, Record, Transaction }
+import ./recovery { Step }
+import ./safety
+
+pub table Mistake     | title: Str {
+  lost_write          | "loses a committed change"
+  lost_compensation   | "loses part of a rollback"
+  skipped_history     | "leaves a hole in a page's history"
+  double_redo         | "applies a change twice"
+  jumped_stamp        | "moves a stamp past changes that the page lacks"
+  undid_committed     | "takes back a committed change"
+  undid_missing       | "takes back a change that the page never got"
+  double_undo         | "takes back a change twice"
+  undid_compensation  | "brings back a change that was rolled back"
+  left_uncommitted    | "keeps a change that never committed"
+  unfinished_rollback | "leaves a rollback half done"
+  trusted_torn_commit | "trusts a torn commit"
+  trusted_torn_page   | "trusts a torn page"
+}
+
+// `lsn` is the record that's at issue. For a torn page at `done`, that's the page's latest image.
+pub data Fault { mistake: Mistake, lsn: Lsn }
+
+// What's wrong with the step, given that it's unsafe. Only `done` can have several faults.
+pub fn faults(database: Database, step: Step) -> List<Fault> {
+  match step {
+    :redo(lsn) => [Fault { mistake: redo_mistake(database, lsn), lsn }]
+    :skip(lsn) => [Fault { mistake: skip_mistake(database, lsn), lsn }]
+    :undo(lsn) => [Fault { mistake: undo_mistake(database, lsn), lsn }]
+    :done => unfinished_work(database)
+  }
+}
+
+pub fn page_of(database: Database, lsn: Lsn) -> PageNumber {
+  database.log[lsn - 1].page() else panic("the record is for a page")
+}
+
+fn redo_mistake(database: Database, lsn: Lsn) -> Mistake {
+  page = database.pages[page_of(database, lsn)]
+  if page.is_torn() { return :trusted_torn_page }
+  if lsn <= page.stamp { :double_redo } else { :jumped_stamp }
+}
+
+fn skip_mistake(database: Database, lsn: Lsn) -> Mistake {
+  if database.pages[page_of(database, lsn)].is_torn() { return :trusted_torn_page }
+  :update(change) = database.log[lsn - 1] else return :lost_compensation
+  if recovery.is_committed(database.log, change.transaction) {
+    :lost_write
+  } else {
+    :skipped_history
+  }
+}
+
+fn undo_mistake(database: Database, lsn: Lsn) -> Mistake {
+  :update(change) = database.log[lsn - 1] else return :undid_compensation
+  if recovery.is_committed(database.log, change.transaction) { return :undid_committed }
+  if recovery.compensation_for(database.log, lsn) is not none { return :double_undo }
+
+  page = database.pages[change.account.page]
+  if page.is_torn() { return :trusted_torn_page }
+  if lsn > page.stamp { :undid_missing } else { :jumped_stamp }
+}
+
+// Every reason why the pages aren't right yet: torn pages first, and then in the log's order.
+pub fn unfinished_work(database: Database) -> List<Fault> {
+  var found = List<Fault>()
+  for number, page in database.pages {
+    if page.is_torn() {
+      image = recovery.starting_page(database, number) else panic("a torn page has an image")
+      found.push(Fault { mistake: :trusted_torn_page, lsn: image.stamp })
+    }
+  }
+
+  for lsn in 1..=database.log.size {
+    if left_wrong(database, lsn) is some(mistake) { found.push(Fault { mistake, lsn }) }
+  }
+
+  found
+}
+
+// How this record leaves a whole page wrong, if it does.
+fn left_wrong(database: Database, lsn: Lsn) -> Mistake? {
+  log = database.log
+  change = try log[lsn - 1].change()
+  page = database.pages[change.account.page]
+  if page.is_torn() { return none }
+
+  if log[lsn - 1] is :compensation(_, undoes) {
+    return if undoes <= page.stamp < lsn { :lost_compensation } else { none }
+  }
+
+  if lsn > page.stamp {
+    return if recovery.is_committed(log, change.transaction) { :lost_write } else { none }
+  }
+
+  if not recovery.is_loose(log, lsn) { return none }
+  if log.has(:abort(change.transaction)) { return :unfinished_rollback }
+  if torn_commit_of(log, change.transaction) is none {
+    :left_uncommitted
+  } else {
+    :trusted_torn_commit
+  }
+}
+
+pub fn torn_commit_of(log: [Record], transaction: Transaction) -> Lsn? {
+  recovery.find(
+    log,
+    record => record is :torn(bytes) and disk.apparent_record(bytes) == :commit(transaction),
+  )
+}
+
+// Whether a student who had been following the textbook could make this mistake with one step.
+// Repeating a step, or acting on a record of their own, doesn't count, since any disk allows that.
+pub fn invites(crashed: Database, mistake: Mistake) -> Bool {
+  var untried: List<Step> = [:done]
+  for lsn in recovery.find_all(crashed.log, (_, record) => record.page() is not none) {
+    untried.extend([:redo(lsn), :skip(lsn), :undo(lsn)])
+  }
+
+  var database = copy crashed
+  for next in recovery.textbook_steps(crashed) + [Step.done] {
+    if untried.any(step => makes(database, step, mistake)) { return true }
+    untried.retain(step => step != next)
+    recovery.apply(edit database, next)
+  }
+
+  false
+}
+
+fn makes(database: Database, step: Step, mistake: Mistake) -> Bool {
+  safety.applies(database, step)
+    and faults(database, step).any(fault => fault.mistake == mistake)
+    and not safety.is_safe(database, step)
+}
