@@ -1,0 +1,99 @@
+import random
+import ./exercise
+import ./samples { ana, beto, crashed, update }
+import ./traps { Trap }
+
+fn said(database: Database, step: Step) -> List<Text> { unsafe_step(database, step).sentences() }
+
+test "a lost write is explained by its commit and its page's stamp" {
+  expect said(samples.buried_change(), :skip(2)) == [
+    "Record 2 is T2's update: Beto +25, on page A.",
+    "T2 committed in record 3.",
+    "Page A is stamped 0, so it doesn't hold record 2.",
+    "A committed change that's missing has to be redone.",
+    "Without it, Beto would end up with 500 instead of 525.",
+  ]
+}
+
+test "a jump names the records that it would hide" {
+  expect said(samples.buried_change(), :redo(2))[1..] == [
+    "Page A is stamped 0, so it still lacks record 1.",
+    "This step would stamp it 2, which says that it has every change up to there.",
+    "Redo a page's changes in order, and before you undo anything on it.",
+    "If recovery went on by the book from there, Ana would end up with 460 instead of 500.",
+  ]
+
+  database =
+    crashed(1, 540, 500, [update(1, ana, 40), update(2, beto, 25), update(2, beto, 10), :commit(2)])
+  expect said(database, :undo(1))[1].ends_with("lacks records 2, 3.")
+  expect said(database, :undo(1))[2].starts_with("This step would stamp it 5,")
+}
+
+test "each way of not committing has its own evidence" {
+  expect said(crashed(1, 540, 500, [update(1, ana, 40)]), :done)[1] == "T1 has no commit record."
+  expect said(samples.interrupted_rollback(), :done)[1].starts_with("T1 aborted in record 3,")
+  expect said(samples.torn_commit(), :done)[1..] == [
+    "Record 2 looks like T1's commit, but its checksum is bad, so T1 never committed.",
+    "Page A is stamped 1, so it holds record 1.",
+    "No compensation names record 1, so it still has to be undone.",
+    "As the page stands, Ana would end up with 540 instead of 500.",
+  ]
+}
+
+test "a second undo points to the first, even if only the log would be harmed" {
+  expect said(samples.interrupted_rollback(), :undo(2))[1]
+    == "Record 4 is already its compensation."
+  expect said(crashed(2, 540, 525, samples.interrupted_rollback().log), :undo(2))[3]
+    == "If the power failed between this undo's write to the log and its write to the page, Beto would end up with 475 instead of 500."
+}
+
+test "a torn page is explained by its checksum and its image" {
+  expect said(samples.torn_page(), :done) == [
+    "Page A's checksum is bad, so it's part old and part new, and its stamp of 3 proves nothing.",
+    "Redo its image, record 1, and then the changes to page A after that.",
+    "As the page stands, Beto would end up with 500 instead of 525.",
+  ]
+}
+
+// Takes the step although it's unsafe, lets the textbook finish, and reads the pages.
+fn balance_after(take database: Database, step: Step, account: Account) -> Int {
+  recovery.apply(edit database, step)
+  if step != :done {
+    for next in recovery.textbook_steps(database) {
+      if step is :skip(lsn) and next == :redo(lsn) { continue }
+      recovery.apply(edit database, next)
+    }
+  }
+
+  database.pages[account.page].balances[account.slot]
+}
+
+test "every unsafe step has an explanation, and the harm that it foretells comes true" (seed: u64) {
+  set_time_limit(120s)
+  history = exercise.generate(each(Trap.all), seed)
+  var database = exercise.crashed_disk(history), rng = random.new(seed)
+  for _ in 0..8 {
+    var steps: List<Step> = [:done], moves = List<Step>()
+    for lsn in 1..=database.log.size { steps.extend([:redo(lsn), :skip(lsn), :undo(lsn)]) }
+
+    for step in steps.filter(step => safety.applies(database, step)) {
+      if safety.is_safe(database, step) {
+        if step is :redo(_) | :undo(_) { moves.push(step) }
+        continue
+      }
+
+      explanation = unsafe_step(database, step)
+      expect not explanation.harms.is_empty() or explanation.mistake == :trusted_torn_page
+      for harm in explanation.harms {
+        expect harm.owed == history.committed_balance(harm.account)
+
+        // These two are about a page that's never rebuilt, and about an undo that's cut short.
+        if step is :skip(lsn) and database.log[lsn - 1] is :image(_, _) { continue }
+        if explanation.premise.contains("power failed") { continue }
+        expect harm.gets == balance_after(database, step, harm.account)
+      }
+    }
+
+    recovery.apply(edit database, rng.choice(moves) else break)
+  }
+}
