@@ -26,6 +26,45 @@ pub fn Explanation.sentences(self) -> List<Text> {
   @evidence + ["{@premise}, {losses.join(", and ")}."]
 }
 
+// What a step that was accepted did, or for a skip, why no redo is needed.
+pub fn safe_step(before: Database, step: Step, after: Database) -> Text {
+  match step {
+    :redo(lsn) => written(before, lsn, after)
+    :skip(lsn) => why_skip(before, lsn)
+    :undo(_) => "Logged compensation {after.log.size}. {written(before, after.log.size, after)}"
+    :done => "Every page is right."
+  }
+}
+
+fn written(before: Database, lsn: Lsn, after: Database) -> Text {
+  number = page_of(after, lsn)
+  name = page_name(number)
+  change = after.log[lsn - 1].change()
+    else return "Page {name} now matches its image, and is stamped {lsn}."
+  from = before.pages[number].balances[change.account.slot]
+  to = after.pages[number].balances[change.account.slot]
+  effect = "{change.account.name()} goes from {from} to {to}, and page {name} is stamped {lsn}."
+  if not before.pages[number].is_torn() { return effect }
+  "{effect} That was lucky: the page was torn, and only its image is sure to mend that."
+}
+
+fn why_skip(database: Database, lsn: Lsn) -> Text {
+  number = database.log[lsn - 1].page() else return "Record {lsn} changes no page."
+  name = page_name(number)
+  start = recovery.starting_page(database, number) else panic("a torn page has an image")
+  if database.pages[number].is_torn() {
+    if lsn < start.stamp {
+      return "Page {name} has a later image, in record {start.stamp}."
+    }
+  } else if database.log[lsn - 1] is :image(_, _) {
+    return "Page {name} is whole, so it can do without this image."
+  } else if lsn <= start.stamp {
+    return stamp_evidence(database, lsn)
+  }
+
+  "Page {name} can still reach the right balances without record {lsn}."
+}
+
 fn change_in(database: Database, lsn: Lsn) -> Change {
   database.log[lsn - 1].change() else panic("the record is a change")
 }

@@ -1,15 +1,18 @@
 // The command line, and the only module that reads or prints.
 import cli
 import io
+import printf
 import unicode
 import ./choice { Choice }
 import ./mistakes { Mistake }
+import ./session { Session }
 import ./traps { Trap }
 
 // Be the recovery manager: clean up a crashed database by hand.
 type Command =
-  | list                                  // list the traps, easiest first
-  | dump(trap: Trap, seed: u64, Options)  // write the crashed disk's raw bytes
+  | list                                   // list the traps, easiest first
+  | play(trap: Trap, seed: u64?, Options)  // recover a disk; with no seed, a new one
+  | dump(trap: Trap, seed: u64, Options)   // write the crashed disk's raw bytes
 
 data Options {
   small: Bool,     // shrink the exercise to the records that make its trap
@@ -19,7 +22,10 @@ data Options {
 Command is cli.Cli
 Options is cli.Cli { keep as "--keep MISTAKE" }
 
+const not_passed: u8 = 1
 const io_failed: u8 = 3
+
+const fresh_seeds = 1_000_000  // Few enough that a seed is easy to read out.
 
 fn choose(trap: Trap, seed: u64, options: Options) -> Choice {
   is_small = options.small or options.keep is not none
@@ -32,9 +38,32 @@ fn trap_list() -> Text {
   unicode.format_table(rows, [])
 }
 
+fn play(chosen: Choice) -> u8 {
+  var session = Session(chosen), input = io.stdin()
+  is_typed = Terminal.is_terminal(:input)
+  io.write_stdout(session.opening())
+  while session.status == :playing {
+    if is_typed { io.write_stdout("\n> ") }
+    bytes = input.read_line() else break
+    line = bytes.utf8_lossy()
+
+    // Piped steps are echoed, so that the output reads like a sitting.
+    if not is_typed {
+      io.write_stdout("\n> {printf.replace_control_chars(line)}\n")
+    }
+
+    io.write_stdout(session.respond(line))
+  }
+
+  io.write_stdout("\n{session.closing()}")
+  if session.is_clean_pass() { 0 } else { not_passed }
+}
+
 fn run(command: Command) -> u8 {
   match command {
     :list => io.write_stdout(trap_list())
+    :play(trap, seed, options) =>
+      return play(choose(trap, seed else u64(Random.below(fresh_seeds)), options))
     :dump(trap, seed, options) =>
       io.write_stdout(choose(trap, seed, options).crashed_disk().encode())
   }

@@ -1,0 +1,27 @@
+Your job
+  Leave every page whole, and every account with its committed changes and no
+  others. A step is safe if the power could fail again during it or after it,
+  and nothing would be lost or corrupted. Any safe order is accepted.
+
+Steps
+  redo N    write record N to its page, and stamp the page N
+  skip N    decide that record N needs no redo (it may still need an undo)
+  undo N    log a compensation for record N, and write that to the page
+  done      open the database for business
+  r, s and u are short for the first three. You don't have to type your skips.
+
+Reading the evidence
+  A page's stamp says that it holds every change to it up to that record.
+  An update adds to or takes from a balance. It counts only if its transaction
+    has a commit record. An abort only says that a rollback began.
+  A compensation is an undo that's already in the log. It's redone like an
+    update, and never undone.
+  An image is a copy of a page's balances. Redoing it replaces the page.
+  A BAD checksum means that the crash cut the write short. Such a record counts
+    for nothing, and such a page is part old and part new.
+
+Other commands
+  show      the pages and the log, as they are now
+  bytes     the whole disk in hex; bytes A or bytes 7 explains a page or record
+  help      this page
+  quit      stop here

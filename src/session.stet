@@ -1,0 +1,141 @@
+// One sitting at the trainer. It takes a line and returns the reply, and uses no ports.
+import unicode/wrapping
+import ./choice { Choice }
+import ./disk { Database, Lsn }
+import ./explain
+import ./mistakes { Mistake }
+import ./recovery { Step }
+import ./request
+import ./safety
+import ./view
+
+const help_page: Str = embed "help.txt"
+const line_width = 79
+
+pub type Status = playing | finished | quit
+
+data FirstMistake { number: Int, step: Step, mistake: Mistake }
+
+pub type Session {
+  choice: Choice,
+  database: Database,
+  marks: Map<Lsn, Text> = Map(),
+  decisions: Int = 0,
+  unsafe_decisions: Int = 0,
+  first_mistake: FirstMistake? = none,
+  pub readonly status: Status = :playing,
+}
+
+pub fn Session.new(choice: Choice) -> Session {
+  Session { choice, database: choice.crashed_disk() }
+}
+
+pub fn Session.is_clean_pass(self) -> Bool { @status == :finished and @first_mistake is none }
+
+pub fn Session.opening(self) -> Text {
+  "Exercise {@choice}\n"
+    + wrapped(
+      "The power failed, and this is what the disk holds. The trap: {@choice.trap.summary}."
+    )
+    + "\n{@evidence()}\n"
+    + "Type redo N, skip N or undo N for a record, and then done. New here? Type help.\n"
+}
+
+pub fn Session.respond(edit self, line: Str) -> Text {
+  asked = request.parse(line) else return "I don't know that one. Try redo 3, or type help.\n"
+  match asked {
+    :step(step) => return @decide(step)
+    :show => return @evidence()
+    :hex => return view.hex_dump(@database)
+    :page_bytes(number) => return view.page_bytes(@database, number)
+    :record_bytes(lsn) => {
+      return if @has_record(lsn) { view.record_bytes(@database, lsn) } else { @no_such_record() }
+    }
+    :help => return help_page
+    :quit => @status = :quit
+    :nothing => {}
+  }
+
+  ""
+}
+
+pub fn Session.closing(self) -> Text {
+  first = @first_mistake else {
+    if @status == :finished { return "No mistakes.\n" }
+    return "Not finished. To start again:\n  recover play {@choice}\n"
+  }
+
+  progress = if @status == :finished { "Finished" } else { "Not finished" }
+  wrapped(
+    "{progress}, with {@unsafe_decisions.with_noun("unsafe step", "unsafe steps")}. The first was step {first.number}, {first.step}, which {first.mistake.title}."
+  )
+}
+
+fn Session.evidence(self) -> Text { "{view.pages(@database)}\n{view.log(@database, @marks)}" }
+
+fn Session.has_record(self, lsn: Lsn) -> Bool { 1 <= lsn <= @database.log.size }
+
+fn Session.no_such_record(self) -> Text {
+  "There's no such record. The log ends at record {@database.log.size}.\n"
+}
+
+fn Session.decide(edit self, step: Step) -> Text {
+  if not safety.applies(@database, step) {
+    if step is :redo(lsn) | :undo(lsn) and @has_record(lsn) {
+      return "Record {lsn} changes no balance, so that step would do nothing.\n"
+    }
+
+    return @no_such_record()
+  }
+
+  @decisions += 1
+  before = copy @database
+  if not safety.try_step(edit @database, step) { return @refuse(step) }
+
+  match step {
+    :redo(lsn) => @mark_redone(lsn)
+    :skip(lsn) => _ = @marks.get_or_insert(lsn, "skipped")
+    :undo(lsn) => @marks[lsn] = "undone"
+    :done => {
+      @status = :finished
+      return "Recovered. Every account has its committed changes, and no others.\n{view.pages(@database)}"
+    }
+  }
+
+  wrapped("Safe. {explain.safe_step(before, step, @database)}")
+}
+
+fn Session.mark_redone(edit self, lsn: Lsn) {
+  // An image winds its page back, so the changes after it are to be decided again.
+  for later in recovery.changes_after(@database.log, mistakes.page_of(@database, lsn), lsn) {
+    if @marks.get(later) != "undone" { _ = @marks.swap_remove(later) }
+  }
+
+  if @marks.get(lsn) != "undone" { @marks[lsn] = "redone" }
+}
+
+fn Session.refuse(edit self, step: Step) -> Text {
+  explanation = explain.unsafe_step(@database, step)
+  @unsafe_decisions += 1
+  if @first_mistake is none {
+    @first_mistake = FirstMistake { number: @decisions, step, mistake: explanation.mistake }
+  }
+
+  var reply = "UNSAFE: {step} {explanation.mistake.title}.\n"
+  for sentence in explanation.sentences() { reply.add(wrapped(sentence, "  - ")) }
+  reply + "The disk is unchanged. Try another step.\n"
+}
+
+// Breaks a paragraph into lines. The first starts with `lead`, and the rest line up under it.
+fn wrapped(paragraph: Str, lead: Str = "") -> Text {
+  var text = ""
+  for index, line in wrapping.at_spaces(
+    paragraph,
+    F64(line_width - lead.size),
+    word => F64(word.size),
+  ) {
+    text.add(if index == 0 { "{lead}{line}\n" } else { "{" ".repeat(lead.size)}{line}\n" })
+  }
+
+  text
+}

@@ -1,0 +1,138 @@
+import ./exercise
+import ./samples
+import ./shrink
+import ./traps { Trap }
+
+fn sitting(take database: Database) -> Session {
+  Session { choice: Choice { trap: :buried_change, seed: 1 }, database }
+}
+
+test "a clean recovery says what each step did" {
+  var session = sitting(samples.buried_change())
+  expect session.respond("redo 1") == "Safe. Ana goes from 500 to 540, and page A is stamped 1.\n"
+  expect session.respond("skip 1") == "Safe. Page A is stamped 1, so it holds record 1.\n"
+  expect session.respond("skip 3") == "Safe. Record 3 changes no page.\n"
+  _ = session.respond("redo 2")
+  expect session.respond("undo 1")
+    .starts_with("Safe. Logged compensation 4. Ana goes from 540 to 500,")
+  expect not session.is_clean_pass()
+  expect session.respond("done").starts_with("Recovered.")
+  expect session.is_clean_pass() and session.closing() == "No mistakes.\n"
+}
+
+test "the first mistake is the one that's pinpointed, and work goes on after it" {
+  var session = sitting(samples.buried_change())
+  _ = session.respond("redo 1")
+  before = session.respond("show")
+  expect session.respond("skip 2")
+    .starts_with("UNSAFE: skip 2 loses a committed change.\n  - Record 2")
+  expect session.respond("done").starts_with("UNSAFE: done keeps a change that never committed.")
+  expect session.respond("show") == before and session.status == :playing
+
+  for line in ["redo 2", "undo 1", "done"] { _ = session.respond(line) }
+  expect session.status == :finished and not session.is_clean_pass()
+  expect session.closing()
+    .starts_with("Finished, with 2 unsafe steps. The first was step 2, skip 2,")
+}
+
+test "a slip of the finger isn't a mistake" {
+  var session = sitting(samples.buried_change())
+  expect session.respond("rdeo 1").starts_with("I don't know")
+  expect session.respond("undo 3").starts_with("Record 3 changes no balance")
+  for line in ["redo 0", "skip 4", "undo 4", "bytes 0", "bytes 4"] {
+    expect session.respond(line) == "There's no such record. The log ends at record 3.\n"
+  }
+
+  expect session.decisions == 0 and session.first_mistake is none
+}
+
+test "redoing an image reopens the decisions after it" {
+  var session = sitting(samples.torn_page())
+  for line in ["redo 1", "redo 2", "redo 3"] { _ = session.respond(line) }
+  expect session.respond("show").count("<- redone") == 3
+  expect session.respond("redo 1") == "Safe. Page A now matches its image, and is stamped 1.\n"
+  expect session.respond("show").count("<- redone") == 1
+}
+
+test "a step that mends a torn page by luck is accepted, with a warning" {
+  var database = samples.torn_page()
+  database.pages[0].balances = [500, 525, 500]
+  var session = sitting(database)
+  expect session.respond("redo 3").contains("lucky")
+  expect session.respond("done").starts_with("Recovered.")
+}
+
+// A student who has the opening screen and the help page, and nothing else. Its rows of words are
+// [letter, checksum, stamp, …] for a page, and [number, checksum, …] for a record.
+fn steps_from_screen(screen: Str) -> List<Text> {
+  rows = screen.lines().map(line => line.words().map(word => "{word}")).filter(row => row.size >= 4)
+  pages = rows.filter(row => row[1] is "ok" | "BAD" and row[0].to_int() is none)
+  records = rows.filter(row => row[1] == "ok" and row[0].to_int() is not none)
+
+  var steps = List<Text>()
+  for page in reverse pages {
+    var stamp = number(page[2])
+    if page[1] == "BAD" {
+      image =
+        records.first_where(row => row[2] == "image" and row[3] == page[0]) else panic("no image")
+      stamp = number(image[0])
+      steps.push("redo {stamp}")
+    }
+
+    changes = records.filter(row => row[3] is "update" | "compensation" and row[4] == page[0])
+    for row in changes {
+      steps.push("{if number(row[0]) > stamp { "redo" } else { "skip" }} {row[0]}")
+    }
+
+    for row in changes.filter(row => row[3] == "update") {
+      is_committed = records.any(other => other[2] == row[2] and other[3] == "commit")
+      is_undone = records.any(other => other[3] == "compensation" and other[8] == row[0])
+      if not is_committed and not is_undone { steps.push("undo {row[0]}") }
+    }
+  }
+
+  steps
+}
+
+fn number(word: Str) -> Int { word.to_int() else panic("not a number") }
+
+// This student works a page at a time, from the earliest image, and undoes the oldest update first.
+test "the screen is enough to solve any exercise, in an order that isn't the textbook's" (
+  seed: u64,
+  scale: choice.Scale,
+) {
+  set_time_limit(120s)
+  trap = each(Trap.all)
+  var session = Session(Choice { trap, seed, scale })
+  for line in steps_from_screen(session.opening()) {
+    expect session.respond(line).starts_with("Safe.")
+  }
+
+  last_screen = session.respond("done")
+  expect session.is_clean_pass()
+
+  full = exercise.generate(trap, seed)
+  history = if scale is :small(mistake) { shrink.shrink(full, trap, mistake) } else { full }
+  for account in disk.accounts() {
+    expect last_screen.contains("{account.name()} {history.committed_balance(account)}")
+  }
+}
+
+type Verb = redo | skip | undo | bytes | show | done
+
+test "whatever is typed gets a reply that fits the terminal" (
+  seed: u64,
+  lines: List<(Verb, u8)>,
+  noise: Text,
+) {
+  var session = Session(Choice { trap: each(Trap.all), seed })
+  var output =
+    session.opening() + session.respond(noise) + session.respond("help") + session.respond("bytes")
+  for (verb, target) in lines {
+    output.add(
+      session.respond(if verb is :show | :done { verb.name } else { "{verb.name} {target % 24}" })
+    )
+  }
+
+  expect (output + session.closing()).lines().all(line => line.size <= 80)
+}
