@@ -125,6 +125,10 @@ fn present(lsn: Lsn?) -> Lsn { lsn else panic("the mistake was named after this 
 
 fn stamp_evidence(database: Database, lsn: Lsn) -> Text {
   number = page_of(database, lsn)
+  if database.pages[number].is_torn() {
+    return "Page {page_name(number)} is torn, and no image of it comes after record {lsn}."
+  }
+
   stamp = database.pages[number].stamp
   verb = if lsn <= stamp { "holds" } else { "doesn't hold" }
   "Page {page_name(number)} is stamped {stamp}, so it {verb} record {lsn}."

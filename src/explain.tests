@@ -55,6 +55,13 @@ test "a torn page is explained by its checksum and its image" {
   ]
 }
 
+test "skipping a change that a torn page doesn't even claim to hold is a lost write" {
+  var database = samples.torn_page()
+  database.pages[0].stamp = 1
+  expect unsafe_step(database, :skip(2)).mistake == :lost_write
+  expect said(database, :skip(2))[2] == "Page A is torn, and no image of it comes after record 2."
+}
+
 // Takes the step although it's unsafe, lets the textbook finish, and reads the pages.
 fn balance_after(take database: Database, step: Step, account: Account) -> Int {
   recovery.apply(edit database, step)

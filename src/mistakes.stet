@@ -43,7 +43,12 @@ fn redo_mistake(database: Database, lsn: Lsn) -> Mistake {
 }
 
 fn skip_mistake(database: Database, lsn: Lsn) -> Mistake {
-  if database.pages[page_of(database, lsn)].is_torn() { return :trusted_torn_page }
+  // A change after a torn page's stamp wasn't skipped on that stamp's word.
+  page = database.pages[page_of(database, lsn)]
+  if page.is_torn() and (lsn <= page.stamp or database.log[lsn - 1] is :image(_, _)) {
+    return :trusted_torn_page
+  }
+
   :update(change) = database.log[lsn - 1] else return :lost_compensation
   if recovery.is_committed(database.log, change.transaction) {
     :lost_write
