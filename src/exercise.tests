@@ -23,7 +23,7 @@ test "seeds give the exercises that they always have" {
     }
   }
 
-  expect checksum == 3701574457
+  expect checksum == 3152110074
 }
 
 test "different seeds give different exercises" {

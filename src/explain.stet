@@ -20,7 +20,6 @@ pub fn unsafe_step(database: Database, step: Step) -> Explanation {
 }
 
 pub fn Explanation.sentences(self) -> List<Text> {
-  if @harms.is_empty() { return @evidence }
   losses =
     @harms.map(harm => "{harm.account.name()} would end up with {harm.gets} instead of {harm.owed}")
   @evidence + ["{@premise}, {losses.join(", and ")}."]

@@ -90,7 +90,7 @@ test "every unsafe step has an explanation, and the harm that it foretells comes
       }
 
       explanation = unsafe_step(database, step)
-      expect not explanation.harms.is_empty() or explanation.mistake == :trusted_torn_page
+      expect not explanation.harms.is_empty()
       for harm in explanation.harms {
         expect harm.owed == history.committed_balance(harm.account)
 

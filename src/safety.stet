@@ -75,13 +75,16 @@ fn recovers_alike(a: Database, b: Database) -> Bool {
   true
 }
 
-pub fn is_page_right(database: Database, number: PageNumber) -> Bool {
-  page = database.pages[number]
-  for slot, balance in page.balances {
+fn is_page_right(database: Database, number: PageNumber) -> Bool {
+  not database.pages[number].is_torn() and has_right_balances(database, number)
+}
+
+pub fn has_right_balances(database: Database, number: PageNumber) -> Bool {
+  for slot, balance in database.pages[number].balances {
     if recovered_balance(database, Account { page: number, slot }) != Int(balance) { return false }
   }
 
-  not page.is_torn()
+  true
 }
 
 // Searches for safe steps that make the record's page right without redoing that record.

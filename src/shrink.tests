@@ -32,7 +32,7 @@ test smallest_log {
   :torn_commit, none                  => 2
   :torn_commit, :double_undo          => 2
   :interrupted_rollback, :double_undo => 4
-  :torn_page, none                    => 3
+  :torn_page, none                    => 6  // With any one record fewer, luck would mend the tear.
 }
 
 test "seeds give the shrunken exercises that they always have" {
@@ -41,5 +41,5 @@ test "seeds give the shrunken exercises that they always have" {
     checksum = crc.crc32(checksum, shrink(exercise.generate(trap, 7), trap, :double_redo).crash())
   }
 
-  expect checksum == 1740768541
+  expect checksum == 2558670092
 }

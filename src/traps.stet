@@ -85,12 +85,13 @@ fn has_half_done_rollback(database: Database) -> Bool {
   })
 }
 
-// A torn page that has changed since its image. A tear that one lucky step would mend doesn't
-// count.
+// A torn page that has changed since its image. It doesn't count if luck has left it with the right
+// balances, or one lucky step would mend it.
 fn has_page_to_rebuild(database: Database) -> Bool {
   number = database.pages.find_where(page => page.is_torn()) else return false
   image = recovery.starting_page(database, number) else return false
   not recovery.changes_after(database.log, number, image.stamp).is_empty()
+    and not safety.has_right_balances(database, number)
     and not recovery.changes_after(database.log, number, 0).any(lsn => {
       safety.is_safe(database, :redo(lsn)) or safety.is_safe(database, :undo(lsn))
     })
