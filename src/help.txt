@@ -23,5 +23,6 @@ Reading the evidence
 Other commands
   show      the pages and the log, as they are now
   bytes     the whole disk in hex; bytes A or bytes 7 explains a page or record
+  shrink    switch to a smaller exercise with the same trap
   help      this page
   quit      stop here

@@ -8,6 +8,7 @@ pub type Request =
   | hex
   | page_bytes(PageNumber)
   | record_bytes(Lsn)
+  | shrink
   | help
   | quit
   | nothing
@@ -27,6 +28,7 @@ pub fn parse(line: Str) -> Request? {
     ["show"] => :show
     ["bytes"] => :hex
     ["bytes", place] => parse_place(place)
+    ["shrink"] => :shrink
     ["help" | "?"] => :help
     ["quit" | "q" | "exit"] => :quit
     else => none

@@ -23,6 +23,7 @@ pub type Session {
   decisions: Int = 0,
   unsafe_decisions: Int = 0,
   first_mistake: FirstMistake? = none,
+  has_shrunk: Bool = false,
   pub readonly status: Status = :playing,
 }
 
@@ -30,7 +31,10 @@ pub fn Session.new(choice: Choice) -> Session {
   Session { choice, database: choice.crashed_disk() }
 }
 
-pub fn Session.is_clean_pass(self) -> Bool { @status == :finished and @first_mistake is none }
+// The exercise that the sitting began with was finished, with no unsafe step.
+pub fn Session.is_clean_pass(self) -> Bool {
+  @status == :finished and @first_mistake is none and not @has_shrunk
+}
 
 pub fn Session.opening(self) -> Text {
   "Exercise {@choice}\n"
@@ -51,6 +55,7 @@ pub fn Session.respond(edit self, line: Str) -> Text {
     :record_bytes(lsn) => {
       return if @has_record(lsn) { view.record_bytes(@database, lsn) } else { @no_such_record() }
     }
+    :shrink => return @shrink()
     :help => return help_page
     :quit => @status = :quit
     :nothing => {}
@@ -60,15 +65,42 @@ pub fn Session.respond(edit self, line: Str) -> Text {
 }
 
 pub fn Session.closing(self) -> Text {
-  first = @first_mistake else {
-    if @status == :finished { return "No mistakes.\n" }
-    return "Not finished. To start again:\n  recover play {@choice}\n"
+  progress = if @status == :finished { "Finished" } else { "Not finished" }
+  if @first_mistake is some(first) {
+    count = @unsafe_decisions.with_noun("unsafe step", "unsafe steps")
+    summary = wrapped(
+      "{progress}, with {count}. The first was step {first.number}, {first.step}, which {first.mistake.title}."
+    )
+    if @smaller() is some(smaller) {
+      return summary + invitation("To try a smaller one with the same trap", smaller.choice)
+    }
+
+    return summary + invitation("To start again", @choice)
   }
 
-  progress = if @status == :finished { "Finished" } else { "Not finished" }
-  wrapped(
-    "{progress}, with {@unsafe_decisions.with_noun("unsafe step", "unsafe steps")}. The first was step {first.number}, {first.step}, which {first.mistake.title}."
-  )
+  if @status != :finished { return invitation("Not finished. To start again", @choice) }
+  if @choice.scale == :full { return "No mistakes.\n" }
+  invitation("No mistakes. Now try the full exercise", Choice { ..@choice, scale: :full })
+}
+
+fn invitation(words: Str, choice: Choice) -> Text { "{words}:\n  recover play {choice}\n" }
+
+// A fresh sitting at this exercise's trap and the student's first mistake, if its log is shorter.
+fn Session.smaller(self) -> Session? {
+  smaller = Session(Choice { ..@choice, scale: :small(@first_mistake?.mistake) })
+  if smaller.database.log.size < @choice.crashed_disk().log.size { smaller } else { none }
+}
+
+fn Session.shrink(edit self) -> Text {
+  smaller = @smaller() else return "This exercise is already as small as it gets.\n"
+  records = smaller.database.log.size.with_noun("record", "records")
+  var news = "Shrunk to {records}, with the same trap."
+  if @first_mistake is some(first) and mistakes.invites(smaller.database, first.mistake) {
+    news.add(" It still has room for a step that {first.mistake.title}, as yours did.")
+  }
+
+  self = Session { ..smaller, has_shrunk: true }
+  "{wrapped(news)}\n{@opening()}"
 }
 
 fn Session.evidence(self) -> Text { "{view.pages(@database)}\n{view.log(@database, @marks)}" }
@@ -123,7 +155,7 @@ fn Session.refuse(edit self, step: Step) -> Text {
 
   var reply = "UNSAFE: {step} {explanation.mistake.title}.\n"
   for sentence in explanation.sentences() { reply.add(wrapped(sentence, "  - ")) }
-  reply + "The disk is unchanged. Try another step.\n"
+  reply + "The disk is unchanged. Try another step, or type shrink for a smaller exercise.\n"
 }
 
 // Breaks a paragraph into lines. The first starts with `lead`, and the rest line up under it.

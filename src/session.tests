@@ -62,6 +62,33 @@ test "a step that mends a torn page by luck is accepted, with a warning" {
   expect session.respond("done").starts_with("Recovered.")
 }
 
+test "a failed exercise shrinks to one where the same mistake can be made" {
+  var session = Session(Choice { trap: :torn_page, seed: 7 })
+  committed = recovery.find(session.database.log, record => {
+    record is :update(change) and recovery.is_committed(session.database.log, change.transaction)
+  }) else panic("something committed")
+
+  expect session.respond("undo {committed}").contains("takes back a committed change")
+  expect session.closing().ends_with("  recover play torn-page 7 --keep undid-committed\n")
+
+  news = session.respond("shrink")
+  expect news.contains("still has room") and news.contains("BAD")
+  again = Session(Choice { trap: :torn_page, seed: 7, scale: :small(:undid_committed) })
+  expect news.ends_with(again.opening())
+  expect session.respond("undo 1").contains("takes back a committed change")
+  expect session.respond("shrink") == "This exercise is already as small as it gets.\n"
+  expect session.closing().contains("To start again")
+}
+
+test "solving the shrunken exercise leads back to the full one, and doesn't pass it" {
+  var session = Session(Choice { trap: :lost_write, seed: 7 })
+  expect session.respond("shrink").starts_with("Shrunk to 2 records, with the same trap.\n")
+  for line in ["redo 1", "done"] { _ = session.respond(line) }
+  expect session.status == :finished and not session.is_clean_pass()
+  expect session.closing()
+    == "No mistakes. Now try the full exercise:\n  recover play lost-write 7\n"
+}
+
 // A student who has the opening screen and the help page, and nothing else. Its rows of words are
 // [letter, checksum, stamp, …] for a page, and [number, checksum, …] for a record.
 fn steps_from_screen(screen: Str) -> List<Text> {
@@ -118,7 +145,7 @@ test "the screen is enough to solve any exercise, in an order that isn't the tex
   }
 }
 
-type Verb = redo | skip | undo | bytes | show | done
+type Verb = redo | skip | undo | bytes | show | shrink | done
 
 test "whatever is typed gets a reply that fits the terminal" (
   seed: u64,
@@ -130,7 +157,9 @@ test "whatever is typed gets a reply that fits the terminal" (
     session.opening() + session.respond(noise) + session.respond("help") + session.respond("bytes")
   for (verb, target) in lines {
     output.add(
-      session.respond(if verb is :show | :done { verb.name } else { "{verb.name} {target % 24}" })
+      session.respond(
+        if verb is :show | :shrink | :done { verb.name } else { "{verb.name} {target % 24}" }
+      )
     )
   }
 
