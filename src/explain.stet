@@ -47,7 +47,7 @@ fn written(before: Database, lsn: Lsn, after: Database) -> Text {
   "{effect} That was lucky: the page was torn, and only its image is sure to mend that."
 }
 
-fn why_skip(database: Database, lsn: Lsn) -> Text {
+pub fn why_skip(database: Database, lsn: Lsn) -> Text {
   number = database.log[lsn - 1].page() else return "Record {lsn} changes no page."
   name = page_name(number)
   start = recovery.starting_page(database, number) else panic("a torn page has an image")
@@ -133,7 +133,7 @@ fn stamp_evidence(database: Database, lsn: Lsn) -> Text {
   "Page {page_name(number)} is stamped {stamp}, so it {verb} record {lsn}."
 }
 
-fn fate_evidence(database: Database, lsn: Lsn) -> Text {
+pub fn fate_evidence(database: Database, lsn: Lsn) -> Text {
   transaction = change_in(database, lsn).transaction
   if recovery.find(database.log, record => record == :commit(transaction)) is some(commit) {
     "T{transaction} committed in record {commit}."

@@ -23,6 +23,7 @@ Reading the evidence
 Other commands
   show      the pages and the log, as they are now
   bytes     the whole disk in hex; bytes A or bytes 7 explains a page or record
+  hint      a safe next step, and why
   shrink    switch to a smaller exercise with the same trap
   help      this page
   quit      stop here

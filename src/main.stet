@@ -7,11 +7,13 @@ import ./choice { Choice }
 import ./mistakes { Mistake }
 import ./session { Session }
 import ./traps { Trap }
+import ./tutor
 
 // Be the recovery manager: clean up a crashed database by hand.
 type Command =
   | list                                   // list the traps, easiest first
   | play(trap: Trap, seed: u64?, Options)  // recover a disk; with no seed, a new one
+  | solve(trap: Trap, seed: u64, Options)  // print a worked solution, which play can read
   | dump(trap: Trap, seed: u64, Options)   // write the crashed disk's raw bytes
 
 data Options {
@@ -36,6 +38,15 @@ fn trap_list() -> Text {
   var rows = List<List<Text>>()
   for trap in Trap.all { rows.push([choice.spelled(trap.name), trap.summary]) }
   unicode.format_table(rows, [])
+}
+
+fn solution(chosen: Choice) -> Text {
+  var text = ""
+  for advice in tutor.worked_solution(chosen.crashed_disk()) {
+    text.add("{"{advice.step}".pad_end(7)}  # {advice.reason}\n")
+  }
+
+  text
 }
 
 fn play(chosen: Choice) -> u8 {
@@ -64,6 +75,7 @@ fn run(command: Command) -> u8 {
     :list => io.write_stdout(trap_list())
     :play(trap, seed, options) =>
       return play(choose(trap, seed else u64(Random.below(fresh_seeds)), options))
+    :solve(trap, seed, options) => io.write_stdout(solution(choose(trap, seed, options)))
     :dump(trap, seed, options) =>
       io.write_stdout(choose(trap, seed, options).crashed_disk().encode())
   }

@@ -72,3 +72,12 @@ test "at a terminal, each step is answered as it's typed" with scenarios {
     expect process.wait_for_exit(1s) == 1
   })
 }
+
+test "play accepts what solve prints" with scenarios {
+  with_tool(() => {
+    for chosen in ["perfect-storm 3", "interrupted-rollback 7 --keep double-undo"] {
+      result = run_command("play {chosen}", input: run_command("solve {chosen}").stdout)
+      expect result.exit_code == 0 and result.stdout.contains("Recovered.")
+    }
+  })
+}

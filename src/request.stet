@@ -8,6 +8,7 @@ pub type Request =
   | hex
   | page_bytes(PageNumber)
   | record_bytes(Lsn)
+  | hint
   | shrink
   | help
   | quit
@@ -28,6 +29,7 @@ pub fn parse(line: Str) -> Request? {
     ["show"] => :show
     ["bytes"] => :hex
     ["bytes", place] => parse_place(place)
+    ["hint"] => :hint
     ["shrink"] => :shrink
     ["help" | "?"] => :help
     ["quit" | "q" | "exit"] => :quit

@@ -7,6 +7,7 @@ import ./mistakes { Mistake }
 import ./recovery { Step }
 import ./request
 import ./safety
+import ./tutor
 import ./view
 
 const help_page: Str = embed "help.txt"
@@ -23,6 +24,7 @@ pub type Session {
   decisions: Int = 0,
   unsafe_decisions: Int = 0,
   first_mistake: FirstMistake? = none,
+  hints: Int = 0,
   has_shrunk: Bool = false,
   pub readonly status: Status = :playing,
 }
@@ -55,6 +57,7 @@ pub fn Session.respond(edit self, line: Str) -> Text {
     :record_bytes(lsn) => {
       return if @has_record(lsn) { view.record_bytes(@database, lsn) } else { @no_such_record() }
     }
+    :hint => return @hint()
     :shrink => return @shrink()
     :help => return help_page
     :quit => @status = :quit
@@ -79,8 +82,14 @@ pub fn Session.closing(self) -> Text {
   }
 
   if @status != :finished { return invitation("Not finished. To start again", @choice) }
-  if @choice.scale == :full { return "No mistakes.\n" }
-  invitation("No mistakes. Now try the full exercise", Choice { ..@choice, scale: :full })
+  praise: Text = if @hints == 0 {
+    "No mistakes."
+  } else {
+    "No mistakes, with {@hints.with_noun("hint", "hints")}."
+  }
+
+  if @choice.scale == :full { return "{praise}\n" }
+  invitation("{praise} Now try the full exercise", Choice { ..@choice, scale: :full })
 }
 
 fn invitation(words: Str, choice: Choice) -> Text { "{words}:\n  recover play {choice}\n" }
@@ -101,6 +110,12 @@ fn Session.shrink(edit self) -> Text {
 
   self = Session { ..smaller, has_shrunk: true }
   "{wrapped(news)}\n{@opening()}"
+}
+
+fn Session.hint(edit self) -> Text {
+  @hints += 1
+  advice = tutor.hint(@database)
+  wrapped("Try {advice.step}. {advice.reason}")
 }
 
 fn Session.evidence(self) -> Text { "{view.pages(@database)}\n{view.log(@database, @marks)}" }

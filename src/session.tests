@@ -62,6 +62,14 @@ test "a step that mends a torn page by luck is accepted, with a warning" {
   expect session.respond("done").starts_with("Recovered.")
 }
 
+test "a hint takes no step, and is counted" {
+  var session = sitting(samples.torn_commit())
+  expect session.respond("hint").starts_with("Try undo 1. Record 2 looks like T1's commit")
+  expect session.database == samples.torn_commit()
+  for line in ["undo 1", "done"] { _ = session.respond(line) }
+  expect session.closing() == "No mistakes, with 1 hint.\n"
+}
+
 test "a failed exercise shrinks to one where the same mistake can be made" {
   var session = Session(Choice { trap: :torn_page, seed: 7 })
   committed = recovery.find(session.database.log, record => {
@@ -145,7 +153,7 @@ test "the screen is enough to solve any exercise, in an order that isn't the tex
   }
 }
 
-type Verb = redo | skip | undo | bytes | show | shrink | done
+type Verb = redo | skip | undo | bytes | show | hint | shrink | done
 
 test "whatever is typed gets a reply that fits the terminal" (
   seed: u64,
@@ -158,7 +166,11 @@ test "whatever is typed gets a reply that fits the terminal" (
   for (verb, target) in lines {
     output.add(
       session.respond(
-        if verb is :show | :shrink | :done { verb.name } else { "{verb.name} {target % 24}" }
+        if verb is :show | :hint | :shrink | :done {
+          verb.name
+        } else {
+          "{verb.name} {target % 24}"
+        }
       )
     )
   }

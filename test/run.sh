@@ -11,3 +11,25 @@ for trap in $("$PROGRAM" list | cut -d ' ' -f 1); do
   test "$(head -c 2 first)" = PA
   test "$(wc -c < small)" -lt "$(wc -c < first)"
 done
+
+# Each worked solution passes, and a student who does nothing is stopped.
+for trap in $("$PROGRAM" list | cut -d ' ' -f 1); do
+  for seed in 0 1 2 3 4 5 6 7 8 9 18446744073709551615; do
+    "$PROGRAM" solve "$trap" "$seed" > steps
+    "$PROGRAM" play "$trap" "$seed" < steps > out
+    code=0
+    echo done | "$PROGRAM" play "$trap" "$seed" > out || code=$?
+    test "$code" = 1
+    grep -q '^UNSAFE: done' out
+  done
+done
+
+# A long sitting, after a line of 10 MB that isn't text.
+{
+  head -c 10000000 /dev/zero | tr '\0' '\377'
+  echo
+  yes 'skip 1' | head -n 50000
+  "$PROGRAM" solve perfect-storm 3
+} > steps
+"$PROGRAM" play perfect-storm 3 < steps > out
+test "$(tail -n 1 out)" = 'No mistakes.'

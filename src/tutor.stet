@@ -1,0 +1,52 @@
+// Hints and worked solutions. They follow the textbook's order, which is one of many that are safe.
+import ./disk { Database, Lsn }
+import ./explain
+import ./mistakes { page_of }
+import ./recovery { Step }
+import ./safety
+import ./view { page_name }
+
+pub data Advice { step: Step, reason: Text }
+
+// A safe next step, from wherever the student has got to.
+pub fn hint(database: Database) -> Advice {
+  if safety.is_safe(database, :done) { return advice(database, :done) }
+  advice(database, recovery.textbook_steps(database).first() else panic("there's work left"))
+}
+
+// A redo or a skip for every record that has a page, then the undos, and then `done`.
+pub fn worked_solution(crashed: Database) -> List<Advice> {
+  textbook = recovery.textbook_steps(crashed)
+  steps = recovery
+    .find_all(crashed.log, (_, record) => record.page() is not none)
+    .map(lsn => if textbook.has(:redo(lsn)) { Step.redo(lsn) } else { Step.skip(lsn) })
+
+  var database = copy crashed, solution = List<Advice>()
+  for step in steps + textbook.filter(step => step is :undo(_)) + [Step.done] {
+    solution.push(advice(database, step))
+    recovery.apply(edit database, step)
+  }
+
+  solution
+}
+
+fn advice(database: Database, step: Step) -> Advice {
+  reason = match step {
+    :redo(lsn) => why_redo(database, lsn)
+    :skip(lsn) => explain.why_skip(database, lsn)
+    :undo(lsn) => "{explain.fate_evidence(database, lsn)} Nothing compensates for record {lsn}."
+    :done => "Every page is whole, and holds just the committed changes."
+  }
+
+  Advice { step, reason }
+}
+
+fn why_redo(database: Database, lsn: Lsn) -> Text {
+  number = page_of(database, lsn)
+  page = database.pages[number]
+  if page.is_torn() {
+    return "Page {page_name(number)} is torn, and this is its latest image."
+  }
+
+  "Page {page_name(number)} is stamped {page.stamp}, and this is its next change."
+}
