@@ -3,6 +3,9 @@
 //
 // Records hold amounts and not balances, so applying one twice, or never, always shows.
 import ./disk { Account, Change, Database, Lsn, Page, PageNumber, Record, Transaction }
+import ./textbook {
+  amount_for, changes_page, is_ready_for, latest_image, needs_undo, outcome, to_redo, to_undo,
+}
 
 pub type Step = redo(Lsn) | skip(Lsn) | undo(Lsn) | done
 
@@ -46,6 +49,8 @@ pub fn compensation_for(log: [Record], lsn: Lsn) -> Lsn? {
 
 // An update is loose if it never committed, and nothing has compensated for it yet.
 pub fn is_loose(log: [Record], lsn: Lsn) -> Bool {
+  claim result == needs_undo(log, lsn)
+
   log[lsn - 1] is :update(change)
     and not is_committed(log, change.transaction)
     and not log.any(record => compensates(record, lsn))
@@ -61,8 +66,22 @@ pub fn changes_after(log: [Record], number: PageNumber, stamp: Lsn) -> List<Lsn>
 // The page that redo starts from: the one on the disk, or if that's torn, its latest image.
 // Returns none if it's torn and has no image.
 pub fn starting_page(database: Database, number: PageNumber) -> Page? {
+  spec image = latest_image(database.log, number, database.log.size)
+  claim if database.pages[number].is_torn() {
+    match result {
+      some(page) => page.stamp == image
+        and image > 0
+        and database.log[image - 1] == :image(number, page.balances)
+      none => image == 0
+    }
+  } else {
+    result == database.pages[number]
+  }
+
   if not database.pages[number].is_torn() { return database.pages[number] }
   for index, record in reverse database.log {
+    invariant latest_image(database.log, number, index) == image
+
     if record is :image(pictured, balances) and pictured == number {
       return Page { stamp: index + 1, balances }
     }
@@ -74,9 +93,16 @@ pub fn starting_page(database: Database, number: PageNumber) -> Page? {
 // The balance that a textbook recovery would reach. It redoes every change after the starting
 // page's stamp, and then undoes every loose update.
 pub fn recovered_balance(database: Database, account: Account) -> Int? {
+  claim result == outcome(database, account)
+
   page = try starting_page(database, account.page)
   var balance = Int(page.balances[account.slot])
   for index, record in database.log {
+    invariant balance
+      == page.balances[account.slot]
+        + to_redo(database.log, account, page.stamp, index)
+        - to_undo(database.log, account, index)
+
     if record.change() is some(change) and change.account == account {
       if index + 1 > page.stamp { balance += change.amount }
       if is_loose(database.log, index + 1) { balance -= change.amount }
@@ -102,11 +128,33 @@ pub fn textbook_steps(database: Database) -> List<Step> {
 // Writes a record to its page, if it has one, with the record's number as the stamp. The page gets
 // a fresh checksum, as it would in a real database, so this can hide that it was torn.
 pub fn redo(edit database: Database, lsn: Lsn) {
+  // Redoing a page's next change leaves every outcome as it was.
+  claim if (old database).log[lsn - 1].change() is some(change)
+      and is_ready_for(old database, change.account.page, lsn) {
+    every account: Account { outcome(database, account) == outcome(old database, account) }
+  }
+
   match database.log[lsn - 1] {
     :update(change) | :compensation(change, _) => {
+      spec before = database
       var balances = database.pages[change.account.page].balances
       balances[change.account.slot] += change.amount
       database.pages[change.account.page] = Page { stamp: lsn, balances }
+      prove every account: Account {
+        if is_ready_for(before, change.account.page, lsn) {
+          outcome(database, account) == outcome(before, account)
+        }
+      } by {
+        if account.page == change.account.page {
+          textbook.stamp_moves(
+            before.log,
+            account,
+            before.pages[account.page].stamp,
+            lsn,
+            before.log.size,
+          )
+        }
+      }
     }
     :image(number, balances) => database.pages[number] = Page { stamp: lsn, balances }
     :commit(_) | :abort(_) | :torn(_) => {}
@@ -115,6 +163,33 @@ pub fn redo(edit database: Database, lsn: Lsn) {
 
 // The first of an undo's two writes, which logs the opposite change.
 pub fn log_compensation(edit database: Database, lsn: Lsn) {
+  // That moves the account's outcome by the whole amount, unless the record needed an undo.
+  claim every account: Account {
+    if outcome(old database, account) is some(balance) {
+      if database.pages[account.page].stamp <= (old database).log.size
+          or database.pages[account.page].is_torn() {
+        outcome(database, account) is some(now)
+          and now
+            == balance
+              - if needs_undo((old database).log, lsn) {
+                0
+              } else {
+                amount_for((old database).log[lsn - 1], account)
+              }
+      }
+    } else {
+      outcome(database, account) is none
+    }
+  } by {
+    textbook.compensation_is_added(
+      (old database).log,
+      database.log,
+      account,
+      lsn,
+      (old database).log.size,
+    )
+  }
+
   change = database.log[lsn - 1].change() else panic("only a change is undone")
   database.log.push(:compensation(Change { ..change, amount: -change.amount }, lsn))
 }

@@ -1,0 +1,112 @@
+// The textbook recovery as a formula, and lemmas about it. Claims use these, and nothing here runs.
+import ./disk { Account, Database, Record }
+
+// The record is an update with no commit and no compensation.
+pub spec fn needs_undo(log: [Record], lsn: Int) -> Bool {
+  1 <= lsn <= log.size and log[lsn - 1] is :update(change) and every record in log {
+    record != :commit(change.transaction)
+      and not (record is :compensation(_, undoes) and undoes == lsn)
+  }
+}
+
+pub spec fn changes_page(record: Record, page: Int) -> Bool {
+  record is :update(change) | :compensation(change, _) and change.account.page == page
+}
+
+pub spec fn amount_for(record: Record, account: Account) -> Int {
+  if record is :update(change) | :compensation(change, _) and change.account == account {
+    change.amount
+  } else {
+    0
+  }
+}
+
+// The page is whole, and it has every change that comes before record `lsn`, and nothing later.
+pub spec fn is_ready_for(database: Database, page: disk.PageNumber, lsn: Int) -> Bool {
+  database.pages[page].bad_checksum is none
+    and database.pages[page].stamp < lsn
+    and every index, record in database.log {
+      if database.pages[page].stamp < index + 1 < lsn { not changes_page(record, page) }
+    }
+}
+
+// The total of an account's changes after `stamp`, up to record `last`.
+pub spec fn to_redo(log: [Record], account: Account, stamp: Int, last: Int) -> Int {
+  if last <= 0 or last > log.size or last <= stamp { return 0 }
+  to_redo(log, account, stamp, last - 1) + amount_for(log[last - 1], account)
+}
+
+// The total of an account's updates that need an undo, up to record `last`.
+pub spec fn to_undo(log: [Record], account: Account, last: Int) -> Int {
+  if last <= 0 or last > log.size { return 0 }
+  to_undo(log, account, last - 1)
+    + if needs_undo(log, last) { amount_for(log[last - 1], account) } else { 0 }
+}
+
+// The number of the page's latest image up to record `last`, or 0 if it has none.
+pub spec fn latest_image(log: [Record], page: Int, last: Int) -> Int {
+  claim 0 <= result <= log.size
+
+  if last <= 0 or last > log.size { return 0 }
+  if log[last - 1] is :image(pictured, _) and pictured == page {
+    last
+  } else {
+    latest_image(log, page, last - 1)
+  }
+}
+
+// The balance that the account recovers to, or none if its page is torn and has no image.
+pub spec fn outcome(database: Database, account: Account) -> Int? {
+  log = database.log
+  page = database.pages[account.page]
+  undone = to_undo(log, account, log.size)
+  if page.bad_checksum is none {
+    return page.balances[account.slot] + to_redo(log, account, page.stamp, log.size) - undone
+  }
+
+  image = latest_image(log, account.page, log.size)
+  if image == 0 { return none }
+  :image(_, balances) = log[image - 1] else return none
+  balances[account.slot] + to_redo(log, account, image, log.size) - undone
+}
+
+// Moving a stamp to the page's next change takes just that change out of what's left to redo.
+pub proof fn stamp_moves(log: [Record], account: Account, stamp: Int, lsn: Int, last: Int) {
+  require 0 <= stamp < lsn <= log.size, last <= log.size
+  require every index, record in log {
+    if stamp < index + 1 < lsn { not changes_page(record, account.page) }
+  }
+
+  claim to_redo(log, account, stamp, last)
+    == to_redo(log, account, lsn, last)
+      + if lsn <= last { amount_for(log[lsn - 1], account) } else { 0 }
+
+  if last > 0 { stamp_moves(log, account, stamp, lsn, last - 1) }
+}
+
+// Logging a compensation changes nothing about the earlier records, but that its update needs no
+// undo.
+pub proof fn compensation_is_added(
+  log: [Record],
+  longer: [Record],
+  account: Account,
+  lsn: Int,
+  last: Int,
+) {
+  require longer.size == log.size + 1, every index, record in log { longer[index] == record }
+  require longer[log.size] is :compensation(_, undoes) and undoes == lsn
+  require last <= log.size
+  claim every stamp: Int {
+    to_redo(longer, account, stamp, last) == to_redo(log, account, stamp, last)
+  }
+
+  claim latest_image(longer, account.page, last) == latest_image(log, account.page, last)
+  claim to_undo(longer, account, last)
+    == to_undo(log, account, last)
+      - if lsn <= last and needs_undo(log, lsn) { amount_for(log[lsn - 1], account) } else { 0 }
+
+  if last > 0 {
+    compensation_is_added(log, longer, account, lsn, last - 1)
+    prove needs_undo(longer, last) == (last != lsn and needs_undo(log, last))
+  }
+}
