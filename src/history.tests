@@ -45,6 +45,7 @@ test "whatever is drawn, the bytes alone lead to the committed balances" (
     for account in disk.accounts() {
       expect recovery.recovered_balance(database, account) == history.committed_balance(account)
       expect database.pages[account.page].balances[account.slot] > 0
+      expect database.pages[account.page].stamp <= database.log.size
     }
   }
 }

@@ -195,6 +195,11 @@ pub fn log_compensation(edit database: Database, lsn: Lsn) {
 }
 
 pub fn apply(edit database: Database, step: Step) {
+  claim if textbook.is_next_redo(old database, step)
+      or (textbook.has_logged_stamps(old database) and textbook.is_due_undo(old database, step)) {
+    every account: Account { outcome(database, account) == outcome(old database, account) }
+  }
+
   match step {
     :redo(lsn) => redo(edit database, lsn)
     :undo(lsn) => {

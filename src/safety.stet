@@ -3,6 +3,7 @@
 // it takes any order of steps that does no harm, including ones that no textbook would choose.
 import ./disk { Account, Database, Lsn, PageNumber }
 import ./recovery { Step, recovered_balance }
+import ./textbook { has_logged_stamps, is_due_undo, is_next_redo, is_wrongful_undo, outcome }
 
 // Whether the step names a record that it could act on. One that doesn't is a slip of the finger,
 // and not a decision.
@@ -25,6 +26,13 @@ pub fn try_step(edit database: Database, step: Step) -> Bool {
   }
 
   claim result or database == old database
+
+  // Pages can be redone in any interleaving, and a page's updates undone in any order.
+  claim if is_next_redo(old database, step) { result }
+  claim if has_logged_stamps(old database) and is_due_undo(old database, step) { result }
+
+  // Nothing that committed is ever undone, and nothing is undone twice.
+  claim if has_logged_stamps(old database) and is_wrongful_undo(old database, step) { not result }
 
   // `done` is accepted exactly when every page is whole and holds those balances.
   claim if step is :done {
@@ -50,6 +58,10 @@ pub fn is_safe(database: Database, step: Step) -> Bool {
 
 // Returns a disk that the step could leave behind, and that would recover to other balances.
 pub fn harmed_disk(database: Database, step: Step) -> Database? {
+  claim if is_next_redo(database, step) { result is none }
+  claim if has_logged_stamps(database) and is_due_undo(database, step) { result is none }
+  claim if has_logged_stamps(database) and is_wrongful_undo(database, step) { result is not none }
+
   var after = copy database
   recovery.apply(edit after, step)
   if not recovers_alike(database, after) { return after }
@@ -65,6 +77,8 @@ pub fn harmed_disk(database: Database, step: Step) -> Database? {
 }
 
 fn recovers_alike(a: Database, b: Database) -> Bool {
+  claim result == every account: Account { outcome(a, account) == outcome(b, account) }
+
   for page in 0..disk.page_count {
     for slot in 0..disk.slot_count {
       account = Account { page, slot }

@@ -1,5 +1,6 @@
 // The textbook recovery as a formula, and lemmas about it. Claims use these, and nothing here runs.
 import ./disk { Account, Database, Record }
+import ./recovery { Step }
 
 // The record is an update with no commit and no compensation.
 pub spec fn needs_undo(log: [Record], lsn: Int) -> Bool {
@@ -28,6 +29,37 @@ pub spec fn is_ready_for(database: Database, page: disk.PageNumber, lsn: Int) ->
     and every index, record in database.log {
       if database.pages[page].stamp < index + 1 < lsn { not changes_page(record, page) }
     }
+}
+
+// No page was written before its log record.
+pub spec fn has_logged_stamps(database: Database) -> Bool {
+  every page in database.pages { page.stamp <= database.log.size }
+}
+
+// The step redoes the next change that its page lacks.
+pub spec fn is_next_redo(database: Database, step: Step) -> Bool {
+  step is :redo(lsn)
+    and 1 <= lsn <= database.log.size
+    and database.log[lsn - 1] is :update(change) | :compensation(change, _)
+    and is_ready_for(database, change.account.page, lsn)
+}
+
+// The step undoes any one of the updates that need it, on a page that lacks nothing.
+pub spec fn is_due_undo(database: Database, step: Step) -> Bool {
+  step is :undo(lsn)
+    and needs_undo(database.log, lsn)
+    and database.log[lsn - 1] is :update(change)
+    and is_ready_for(database, change.account.page, database.log.size + 1)
+}
+
+// The step would take back money that's committed or already taken back, or undo an undo.
+pub spec fn is_wrongful_undo(database: Database, step: Step) -> Bool {
+  step is :undo(lsn)
+    and 1 <= lsn <= database.log.size
+    and database.log[lsn - 1] is :update(change) | :compensation(change, _)
+    and change.amount != 0
+    and outcome(database, change.account) is not none
+    and not needs_undo(database.log, lsn)
 }
 
 // The total of an account's changes after `stamp`, up to record `last`.
