@@ -106,6 +106,9 @@ pub fn decode_page(bytes: PageBytes) -> Page {
 }
 
 pub fn encode_record(lsn: Lsn, record: Record) -> RecordBytes {
+  claim record is :torn(_) or result.load_be32(12) == record_checksum(result)
+  claim record is :torn(_) or apparent_record(result) == record by { cases record }
+
   var bytes = [u8(0); record_size]
   bytes.store_be16(0, u16(lsn))
   match record {
@@ -118,12 +121,16 @@ pub fn encode_record(lsn: Lsn, record: Record) -> RecordBytes {
     :abort(transaction) => (bytes[2], bytes[3]) = ('A', transaction)
     :image(number, balances) => {
       (bytes[2], bytes[4]) = ('I', page_letter(number))
-      for slot, balance in balances { bytes.store_be16(6 + 2 * slot, u16.wrap(balance)) }
+      bytes.store_be16(6, u16.wrap(balances[0]))
+      bytes.store_be16(8, u16.wrap(balances[1]))
+      bytes.store_be16(10, u16.wrap(balances[2]))
     }
     :torn(raw) => return raw
   }
 
+  spec unsealed = bytes
   bytes.store_be32(12, record_checksum(bytes))
+  prove bytes[..12] == unsealed[..12]
   bytes
 }
 
@@ -186,4 +193,14 @@ pub fn decode(bytes: [u8]) -> Database {
   }
 
   Database { pages, log }
+}
+
+pub proof fn record_reads_back(lsn: Lsn, record: Record) {
+  require record is not :torn(_)
+  claim decode_record(encode_record(lsn, record)) == record
+}
+
+pub proof fn page_reads_back(number: PageNumber, page: Page) {
+  require not page.is_torn()
+  claim decode_page(encode_page(number, page)) == page
 }
