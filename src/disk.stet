@@ -107,7 +107,7 @@ pub fn decode_page(bytes: PageBytes) -> Page {
 
 pub fn encode_record(lsn: Lsn, record: Record) -> RecordBytes {
   claim record is :torn(_) or result.load_be32(12) == record_checksum(result)
-  claim record is :torn(_) or apparent_record(result) == record by { cases record }
+  claim record is :torn(_) or apparent_record(result) == record
 
   var bytes = [u8(0); record_size]
   bytes.store_be16(0, u16(lsn))

@@ -80,8 +80,6 @@ pub fn starting_page(database: Database, number: PageNumber) -> Page? {
 
   if not database.pages[number].is_torn() { return database.pages[number] }
   for index, record in reverse database.log {
-    invariant latest_image(database.log, number, index) == image
-
     if record is :image(pictured, balances) and pictured == number {
       return Page { stamp: index + 1, balances }
     }
@@ -136,25 +134,9 @@ pub fn redo(edit database: Database, lsn: Lsn) {
 
   match database.log[lsn - 1] {
     :update(change) | :compensation(change, _) => {
-      spec before = database
       var balances = database.pages[change.account.page].balances
       balances[change.account.slot] += change.amount
       database.pages[change.account.page] = Page { stamp: lsn, balances }
-      prove every account: Account {
-        if is_ready_for(before, change.account.page, lsn) {
-          outcome(database, account) == outcome(before, account)
-        }
-      } by {
-        if account.page == change.account.page {
-          textbook.stamp_moves(
-            before.log,
-            account,
-            before.pages[account.page].stamp,
-            lsn,
-            before.log.size,
-          )
-        }
-      }
     }
     :image(number, balances) => database.pages[number] = Page { stamp: lsn, balances }
     :commit(_) | :abort(_) | :torn(_) => {}

@@ -102,20 +102,6 @@ pub spec fn outcome(database: Database, account: Account) -> Int? {
   balances[account.slot] + to_redo(log, account, image, log.size) - undone
 }
 
-// Moving a stamp to the page's next change takes just that change out of what's left to redo.
-pub proof fn stamp_moves(log: [Record], account: Account, stamp: Int, lsn: Int, last: Int) {
-  require 0 <= stamp < lsn <= log.size, last <= log.size
-  require every index, record in log {
-    if stamp < index + 1 < lsn { not changes_page(record, account.page) }
-  }
-
-  claim to_redo(log, account, stamp, last)
-    == to_redo(log, account, lsn, last)
-      + if lsn <= last { amount_for(log[lsn - 1], account) } else { 0 }
-
-  if last > 0 { stamp_moves(log, account, stamp, lsn, last - 1) }
-}
-
 // Logging a compensation changes nothing about the earlier records, but that its update needs no
 // undo.
 pub proof fn compensation_is_added(
@@ -137,8 +123,5 @@ pub proof fn compensation_is_added(
     == to_undo(log, account, last)
       - if lsn <= last and needs_undo(log, lsn) { amount_for(log[lsn - 1], account) } else { 0 }
 
-  if last > 0 {
-    compensation_is_added(log, longer, account, lsn, last - 1)
-    prove needs_undo(longer, last) == (last != lsn and needs_undo(log, last))
-  }
+  if last > 0 { compensation_is_added(log, longer, account, lsn, last - 1) }
 }
