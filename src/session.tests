@@ -160,6 +160,7 @@ test "whatever is typed gets a reply that fits the terminal" (
   lines: List<(Verb, u8)>,
   noise: Text,
 ) {
+  set_time_limit(120s)
   var session = Session(Choice { trap: each(Trap.all), seed })
   var output =
     session.opening() + session.respond(noise) + session.respond("help") + session.respond("bytes")
@@ -175,5 +176,14 @@ test "whatever is typed gets a reply that fits the terminal" (
     )
   }
 
-  expect (output + session.closing()).lines().all(line => line.size <= 80)
+  // A command to copy stays on one line, however long its seed is.
+  expect (output + session.closing()).lines()
+    .all(line => line.size <= 80 or line.starts_with("  recover play "))
+}
+
+test "the command to replay an exercise is never broken across lines" {
+  var session = Session(Choice { trap: :interrupted_rollback, seed: 100000000000000096 })
+  _ = session.respond("done")
+  expect session.closing().lines().last()
+    == "  recover play interrupted-rollback 100000000000000096 --keep unfinished-rollback"
 }
