@@ -7,7 +7,6 @@
 //   A record   0 number   2 kind   3 transaction   4 page letter   5 slot   6 amount
 //              8 the record that it undoes   12 CRC-32 of the bytes before it
 //              An image has its page's three balances at 6, 8 and 10.
-import arrays
 import crc
 
 pub const sector_size = 8  // The most that the disk writes all or nothing.
@@ -55,6 +54,10 @@ pub fn accounts() -> List<Account> {
   List.filled_by(names.size, at => Account { page: at / slot_count, slot: at % slot_count })
 }
 
+pub fn each_page<T>(make: fn(PageNumber) -> T) -> [T; page_count] { [make(0), make(1), make(2)] }
+
+pub fn each_slot(make: fn(Slot) -> i16) -> Balances { [make(0), make(1), make(2)] }
+
 pub fn page_letter(number: PageNumber) -> u8 { u8('A') + u8(number) }
 
 pub fn page_with_letter(letter: u8) -> PageNumber? { PageNumber.of(Int(letter) - Int('A')) }
@@ -81,6 +84,13 @@ pub fn page_checksum(bytes: PageBytes) -> u32 { crc.crc32(crc.crc32(0, bytes[..4
 pub fn record_checksum(bytes: RecordBytes) -> u32 { crc.crc32(0, bytes[..12]) }
 
 pub fn encode_page(number: PageNumber, page: Page) -> PageBytes {
+  claim result.load_be16(2) == page.stamp
+  claim every slot: Slot {
+    load_amount(result, balance_offset(slot)) == page.balances[slot]
+  }
+
+  claim page.is_torn() or result.load_be32(4) == page_checksum(result)
+
   var bytes = [u8(' '); page_size]
   bytes[0] = 'P'
   bytes[1] = page_letter(number)
@@ -92,7 +102,9 @@ pub fn encode_page(number: PageNumber, page: Page) -> PageBytes {
   }
 
   for slot, balance in page.balances { bytes.store_be16(balance_offset(slot), u16.wrap(balance)) }
+  spec unsealed = bytes
   bytes.store_be32(4, page.bad_checksum else page_checksum(bytes))
+  prove bytes[..4] == unsealed[..4] and bytes[8..] == unsealed[8..]
   bytes
 }
 
@@ -100,7 +112,7 @@ pub fn decode_page(bytes: PageBytes) -> Page {
   stored = bytes.load_be32(4)
   Page {
     stamp: bytes.load_be16(2),
-    balances: arrays.map([0, 1, 2], slot => load_amount(bytes, balance_offset(slot))),
+    balances: each_slot(slot => load_amount(bytes, balance_offset(slot))),
     bad_checksum: if stored == page_checksum(bytes) { none } else { stored },
   }
 }
@@ -156,7 +168,7 @@ pub fn apparent_record(bytes: RecordBytes) -> Record? {
     'A' => :abort(bytes[3])
     'I' => :image(
       try page_with_letter(bytes[4]),
-      arrays.map([6, 8, 10], at => load_amount(bytes, at)),
+      each_slot(slot => load_amount(bytes, 6 + 2 * slot)),
     )
     else => none
   }
@@ -179,7 +191,7 @@ pub fn Database.encode(self) -> List<u8> {
 pub fn decode(bytes: [u8]) -> Database {
   if bytes.size < log_start or (bytes.size - log_start) % record_size != 0 { fail Malformed {} }
 
-  pages = arrays.map([0, 1, 2], number => {
+  pages = each_page(number => {
     var raw = [u8(0); page_size]
     raw.copy_from(bytes[number * page_size..(number + 1) * page_size])
     decode_page(raw)

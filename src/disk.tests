@@ -11,7 +11,7 @@ test "a page and a record have the documented layout" {
 
 test "a disk reads back as it was written" (pages: [(Lsn, Balances); 3], records: List<Record>) {
   database = Database {
-    pages: arrays.map(pages, ((stamp, balances)) => Page { stamp, balances }),
+    pages: each_page(number => Page { stamp: pages[number].0, balances: pages[number].1 }),
     log: records.filter(record => record is not :torn(_)),
   }
 

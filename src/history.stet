@@ -2,7 +2,6 @@
 //
 // It logs each change before it writes the page. It may write a page before the change commits, or
 // not until long after, which is why recovery needs both undo and redo.
-import arrays
 import ./disk { Account, Balances, Change, Lsn, Page, PageBytes, PageNumber, Record, Transaction }
 
 // One bit for each of a page's four sectors, which is set if that sector reached the disk.
@@ -37,8 +36,8 @@ pub fn History.committed_balance(self, account: Account) -> Int {
 }
 
 pub fn History.crash(self) -> List<u8> {
-  cached = arrays.map(@opening, balances => Page { stamp: 0, balances })
-  stored = arrays.map([0, 1, 2], number => disk.encode_page(number, cached[number]))
+  cached = disk.each_page(number => Page { stamp: 0, balances: @opening[number] })
+  stored = disk.each_page(number => disk.encode_page(number, cached[number]))
   var engine = Engine { cached, stored }
   for event in @events { engine.run(event) }
 

@@ -1,5 +1,4 @@
 // Draws random histories: a few transactions that overlap, and pages written at any moment.
-import arrays
 import random { Rng }
 import ./disk { Change, PageNumber, Transaction }
 import ./history { Event, History }
@@ -16,7 +15,7 @@ const sizes: [i16; 5] = [10, 25, 40, 80, 160]
 // Only `below` and `shuffle` are used, since the library keeps their results the same in later
 // releases. Any change to what's drawn here, or in what order, changes every seed's exercise.
 pub fn draw(edit rng: Rng, recipe: Recipe) -> History {
-  opening = arrays.map([0, 1, 2], _ => arrays.map([0, 1, 2], _ => i16(400 + 10 * rng.below(50))))
+  opening = disk.each_page(_ => disk.each_slot(_ => i16(400 + 10 * rng.below(50))))
   var deck = disk.accounts().flat_map(account => sizes[..].map(size => (account, size)))
   rng.shuffle(edit deck)
 
