@@ -187,3 +187,10 @@ test "the command to replay an exercise is never broken across lines" {
   expect session.closing().lines().last()
     == "  recover play interrupted-rollback 100000000000000096 --keep unfinished-rollback"
 }
+
+test "the bytes on show follow the student's steps" {
+  var session = sitting(samples.buried_change())
+  expect session.respond("bytes a").contains("41 6e 61 20 20 20 01 f4  Ana 500")
+  _ = session.respond("redo 1")
+  expect session.respond("bytes a").contains("41 6e 61 20 20 20 02 1c  Ana 540")
+}
