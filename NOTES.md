@@ -13,3 +13,16 @@
 5. What I'm told about a mistake is true of the disk in front of me.
 6. The same seed always gives me the same exercise.
 7. A shrunken exercise is smaller, and still has the trap.
+
+## Other rules
+- A skip is safe if the record's page can still be made right without redoing that record. It says nothing about undoing it, and an accepted skip can be followed by a redo.
+- An uncommitted change that never reached its page may be left out altogether, if nothing later has to be written to that page.
+- Undos may come in any order, because records hold amounts and each compensation names its update. Real ARIES undoes the newest first, and so do the hints.
+- A step that mends a torn page by luck is accepted, with a warning. No exercise starts with such a step on offer.
+- A page write during recovery is all or nothing. Only the first crash tears anything.
+- A torn commit stays in the log, and new compensations go after it, so that record numbers never change meaning.
+- A line that can't be understood, or a step on a record that it can't act on, isn't counted as a mistake.
+- Hints are counted in the closing line of a clean run, but don't change the exit code.
+- `shrink` keeps the first mistake of the current exercise, and always starts from the full one. It declines if the result wouldn't be shorter than the current one.
+- A full exercise always has a change to redo, and never has a trap that's later in the list than its own.
+- A seed is any whole number from 0 to 2^64 - 1. One that the program picks is below a million.
