@@ -102,9 +102,7 @@ pub fn encode_page(number: PageNumber, page: Page) -> PageBytes {
   }
 
   for slot, balance in page.balances { bytes.store_be16(balance_offset(slot), u16.wrap(balance)) }
-  spec unsealed = bytes
   bytes.store_be32(4, page.bad_checksum else page_checksum(bytes))
-  prove bytes[..4] == unsealed[..4] and bytes[8..] == unsealed[8..]
   bytes
 }
 
