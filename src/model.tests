@@ -96,10 +96,19 @@ pub fn safe_undo(take model: Model, lsn: Int) -> Model? {
   if survives_a_crash(model) { model } else { none }
 }
 
-// Tries every safe order of steps on the record's page.
+pub fn Model.page_of(self, lsn: Int) -> Int? {
+  if @log[lsn - 1].kind is 'U' | 'R' | 'I' { @log[lsn - 1].page } else { none }
+}
+
+pub fn Model.is_image(self, lsn: Int) -> Bool { @log[lsn - 1].kind == 'I' }
+
 pub fn can_skip(model: Model, skipped: Int) -> Bool {
-  if model.log[skipped - 1].kind is not 'U' | 'R' | 'I' { return true }
-  page = model.log[skipped - 1].page
+  page = model.page_of(skipped) else return true
+  can_make_right(model, page, [skipped])
+}
+
+// Tries every safe order of steps on the page that redoes none of the skipped records.
+pub fn can_make_right(model: Model, page: Int, skipped: [Int]) -> Bool {
   var seen: List<Model> = [model], next = 0
   while next < seen.size {
     now = copy seen[next]
@@ -107,7 +116,7 @@ pub fn can_skip(model: Model, skipped: Int) -> Bool {
     if now.is_page_right(page) { return true }
     for index, row in now.log {
       if row.page != page { continue }
-      if index + 1 != skipped and safe_redo(now, index + 1) is some(after) {
+      if not skipped.has(index + 1) and safe_redo(now, index + 1) is some(after) {
         seen.push_unique(after)
       }
 

@@ -1,5 +1,9 @@
 // Skips add up over a sitting. These tests go by what's typed and what's printed, and nothing else.
+import random { Rng }
 import ./choice { Choice }
+import ./disk
+import ./exercise
+import ./model { Model }
 import ./session { Session }
 import ./traps { Trap }
 
@@ -93,4 +97,91 @@ test "a redo that leaves its page needing a skipped record reopens it" {
   expect sitting.respond("redo 4")
     == "Safe. Diego goes from 640 to 600, and page B is stamped 4. Decide again: 5.\n"
   expect not sitting.respond("show").contains("<- skipped")
+}
+
+// A sitting, beside the model's disk and the skips that ought to stand, in ascending order.
+data Walk { sitting: Session, plain: Model, standing: List<Int> = [] }
+
+fn Walk.new(trap: Trap, seed: u64) -> Walk {
+  history = exercise.generate(trap, seed)
+  owed = disk.accounts().map(account => history.committed_balance(account))
+  Walk { sitting: Session(Choice { trap, seed }), plain: model.read(history.crash(), owed) }
+}
+
+fn Walk.reply_to(edit self, line: Str) -> Text { @sitting.respond(line).words().list().join(" ") }
+
+fn Walk.skip(edit self, lsn: Int) {
+  reply = @reply_to("skip {lsn}")
+  skipped = Set.of(@standing + [lsn]).keys().sorted()
+  if @plain.page_of(lsn) is some(page) and not model.can_make_right(@plain, page, skipped) {
+    expect reply.starts_with("UNSAFE:")
+    expect reply.contains("no way to recover") == model.can_skip(@plain, lsn)
+    if model.can_skip(@plain, lsn) {
+      expect reply.contains("one of records {listed(@fewest_to_blame(page, lsn))}, and")
+    }
+  } else {
+    expect reply.starts_with("Safe.")
+    @standing = skipped
+  }
+}
+
+// Goes through every subset of the page's standing skips, the shortest and then the lowest first.
+fn Walk.fewest_to_blame(self, page: Int, lsn: Int) -> List<Int> {
+  var subsets: List<List<Int>> = [[lsn]]
+  for other in @standing.filter(other => @plain.page_of(other) == page) {
+    subsets.append(subsets.map(subset => (subset + [other]).sorted()))
+  }
+
+  subsets.sorted()
+      .sorted_by(subset => subset.size)
+      .first_where(subset => not model.can_make_right(@plain, page, subset))
+    else panic("all of them together are too many")
+}
+
+fn Walk.redo(edit self, lsn: Int) {
+  reply = @reply_to("redo {lsn}")
+  next = model.safe_redo(@plain, lsn)
+  expect reply.starts_with("Safe.") == (next is not none)
+  @plain = next else return
+  @standing.retain(other => other != lsn)
+
+  page = @plain.page_of(lsn) else panic("the record was redone")
+  reopens = @plain.is_image(lsn) or not model.can_make_right(@plain, page, @standing)
+  reopened = @standing.filter(other => reopens and other > lsn and @plain.page_of(other) == page)
+  @standing.retain(other => not reopened.has(other))
+  if reopened.is_empty() {
+    expect not reply.contains("Decide again")
+  } else {
+    expect reply.ends_with(". Decide again: {listed(reopened)}.")
+  }
+}
+
+fn Walk.undo(edit self, lsn: Int) {
+  reply = @reply_to("undo {lsn}")
+  next = model.safe_undo(@plain, lsn)
+  expect reply.starts_with("Safe.") == (next is not none) and not reply.contains("Decide again")
+  @plain = next else return
+}
+
+fn listed(numbers: [Int]) -> Text { numbers.map(lsn => "{lsn}").join(", ") }
+
+// Half of the steps are skips. Any record may be picked, including the student's own.
+fn Walk.take_any_step(edit self, edit rng: Rng) {
+  lsn = 1 + rng.below(@plain.log.size)
+  match rng.below(6) {
+    0..=2 => @skip(lsn)
+    3 | 4 => @redo(lsn)
+    else => @undo(lsn)
+  }
+}
+
+test "every reply is the model's, and no page ever needs a record whose skip stands" (seed: u64) {
+  set_time_limit(120s)
+  var walk = Walk(each(Trap.all), seed), rng = random.new(seed)
+  for _ in 0..50 {
+    walk.take_any_step(edit rng)
+    for page in 0..3 { expect model.can_make_right(walk.plain, page, walk.standing) }
+  }
+
+  expect walk.reply_to("done").starts_with("Recovered.") == walk.plain.is_right()
 }
