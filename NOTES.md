@@ -8,14 +8,17 @@
 ## Rules that must always hold
 1. I can solve every exercise from what the screen shows me.
 2. I'm never marked wrong for a safe step, in whatever order I work.
-3. I'm stopped at the first step that would lose or corrupt data, and that step changes nothing.
+3. I'm stopped at the first decision that would lose or corrupt data, and that decision changes nothing. So every page can always be made right without redoing a record whose skip stands.
 4. I'm told that I've finished only when every account holds its opening balance plus its committed changes.
 5. What I'm told about a mistake is true of the disk in front of me.
 6. The same seed always gives me the same exercise.
 7. A shrunken exercise is smaller, and still has the trap.
 
 ## Other rules
-- A skip is safe if the record's page can still be made right without redoing that record. It says nothing about undoing it, and an accepted skip can be followed by a redo.
+- A skip is safe if the record's page can still be made right without redoing that record, or any whose skip stands. It says nothing about undoing it, and never changes the verdict on a redo, an undo or `done`.
+- An accepted skip stands until its record is redone or the skip is reopened. A refused one doesn't stand.
+- A skip that's unsafe by itself is explained as if it were the only one. Any other unsafe skip is `skipped-all`. Its explanation lists the record with the fewest standing skips that make it unsafe, and every account on the page that's wrong now. On a tie, the list whose first differing number is lower wins, so 1, 5 comes before 2, 3.
+- An accepted redo reopens the standing skips of all its page's later records if it redoes an image, or leaves the page needing a skipped record. The reply then ends with their numbers, as in "Decide again: 5, 9.", even for a record that was marked redone or undone.
 - An uncommitted change that never reached its page may be left out altogether, if nothing later has to be written to that page.
 - Undos may come in any order, because records hold amounts and each compensation names its update. Real ARIES undoes the newest first, and so do the hints.
 - A step that mends a torn page by luck is accepted, with a warning. No exercise starts with such a step on offer.

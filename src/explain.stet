@@ -8,14 +8,14 @@ import ./view { change_text, page_name }
 pub data Harm { account: Account, gets: Int, owed: Int }
 pub data Explanation { mistake: Mistake, evidence: List<Text>, premise: Text, harms: List<Harm> }
 
-pub fn unsafe_step(database: Database, step: Step) -> Explanation {
-  fault = mistakes.faults(database, step).first() else panic("an unsafe step has a fault")
-  var evidence = evidence_for(database, step, fault)
+pub fn unsafe_step(database: Database, step: Step, skips: [Lsn] = []) -> Explanation {
+  fault = mistakes.faults(database, step, skips).first() else panic("an unsafe step has a fault")
+  var evidence = evidence_for(database, step, fault, skips)
   if step != :done or fault.mistake != :trusted_torn_page {
     evidence.insert(0, describe(database, fault.lsn))
   }
 
-  (premise, harms) = consequence(database, step, fault.lsn)
+  (premise, harms) = consequence(database, step, fault)
   Explanation { mistake: fault.mistake, evidence, premise, harms }
 }
 
@@ -82,7 +82,7 @@ fn describe(database: Database, lsn: Lsn) -> Text {
   "Record {lsn} is T{change.transaction}'s {kind}: {change_text(change)}, on page {page}."
 }
 
-fn evidence_for(database: Database, step: Step, fault: Fault) -> List<Text> {
+fn evidence_for(database: Database, step: Step, fault: Fault, skips: [Lsn]) -> List<Text> {
   lsn = fault.lsn
   stamp = stamp_evidence(database, lsn)
   match fault.mistake {
@@ -117,6 +117,13 @@ fn evidence_for(database: Database, step: Step, fault: Fault) -> List<Text> {
       "No compensation names record {lsn}, so it still has to be undone.",
     ]
     :trusted_torn_page => tear_evidence(database, step, page_of(database, lsn))
+    :skipped_all => {
+      name = page_name(page_of(database, lsn))
+      needed = view.numbers(mistakes.skipped_together(database, lsn, skips))
+      [
+        "Page {name} needs a redo of at least one of records {needed}, and this would skip them all.",
+      ]
+    }
   }
 }
 
@@ -151,7 +158,7 @@ fn jump_evidence(database: Database, step: Step, lsn: Lsn) -> List<Text> {
   stamp = database.pages[number].stamp
   new_stamp = if step is :undo(_) { database.log.size + 1 } else { lsn }
   jumped = recovery.changes_after(database.log, number, stamp).filter(other => other < new_stamp)
-  lacking = "{if jumped.size == 1 { "record" } else { "records" }} {jumped.map(other => "{other}").join(", ")}"
+  lacking = "{if jumped.size == 1 { "record" } else { "records" }} {view.numbers(jumped)}"
   [
     "Page {page_name(number)} is stamped {stamp}, so it still lacks {lacking}.",
     "This step would stamp it {new_stamp}, which says that it has every change up to there.",
@@ -174,7 +181,7 @@ fn tear_evidence(database: Database, step: Step, number: PageNumber) -> List<Tex
 }
 
 // The balances that the step would spoil, and the words for when.
-fn consequence(database: Database, step: Step, lsn: Lsn) -> (Text, List<Harm>) {
+fn consequence(database: Database, step: Step, fault: Fault) -> (Text, List<Harm>) {
   if step is :redo(_) | :undo(_) {
     harmed = safety.harmed_disk(database, step) else panic("the step is unsafe")
     is_halfway = step is :undo(_) and harmed.pages == database.pages
@@ -187,7 +194,8 @@ fn consequence(database: Database, step: Step, lsn: Lsn) -> (Text, List<Harm>) {
     return (premise, harms(database, disk.accounts(), account => final_balance(harmed, account)))
   }
 
-  change = database.log[lsn - 1].change()
+  // Several skips together put the whole page at issue, and not one record's account.
+  change = if fault.mistake == :skipped_all { none } else { database.log[fault.lsn - 1].change() }
   if step is :skip(_) and change is some(skipped) {
     return (
       "Without it",
@@ -199,7 +207,7 @@ fn consequence(database: Database, step: Step, lsn: Lsn) -> (Text, List<Harm>) {
     )
   }
 
-  number = page_of(database, lsn)
+  number = page_of(database, fault.lsn)
   at_issue = disk.accounts().filter(account => if change is some(left) {
     account == left.account
   } else {

@@ -47,6 +47,22 @@ test "a second undo points to the first, even if only the log would be harmed" {
     == "If the power failed between this undo's write to the log and its write to the page, Beto would end up with 475 instead of 500."
 }
 
+test "skips that add up are blamed on as few as will do, however many that is" {
+  database = crashed(0, 500, 500, [
+    update(2, beto, 25),
+    update(1, ana, 40),
+    :image(0, [540, 525, 500]),
+    :image(0, [540, 525, 500]),
+    :commit(1),
+    :commit(2),
+  ])
+  expect unsafe_step(database, :skip(2), [5, 4, 1, 3]).sentences() == [
+    "Record 2 is T1's update: Ana +40, on page A.",
+    "Page A needs a redo of at least one of records 2, 3, 4, and this would skip them all.",
+    "As the page stands, Ana would end up with 500 instead of 540, and Beto would end up with 500 instead of 525.",
+  ]
+}
+
 test "a torn page is explained by its checksum and its image" {
   expect said(samples.torn_page(), :done) == [
     "Page A's checksum is bad, so it's part old and part new, and its stamp of 3 proves nothing.",

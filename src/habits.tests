@@ -59,11 +59,12 @@ fn steps_with(habit: Habit, database: Database) -> List<Step> {
 }
 
 pub fn gets_through(take database: Database, steps: [Step]) -> Bool {
+  var skips = List<Lsn>()
   for step in steps {
-    if not safety.try_step(edit database, step) { return false }
+    if not safety.try_step(edit database, edit skips, step) { return false }
   }
 
-  safety.try_step(edit database, :done)
+  safety.try_step(edit database, edit skips, :done)
 }
 
 pub fn springs(trap: Trap, database: Database) -> Bool {

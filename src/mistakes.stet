@@ -17,16 +17,18 @@ pub table Mistake     | title: Str {
   unfinished_rollback | "leaves a rollback half done"
   trusted_torn_commit | "trusts a torn commit"
   trusted_torn_page   | "trusts a torn page"
+  skipped_all         | "leaves its page no way to recover"
 }
 
 // `lsn` is the record that's at issue. For a torn page at `done`, that's the page's latest image.
 pub data Fault { mistake: Mistake, lsn: Lsn }
 
-// What's wrong with the step, given that it's unsafe. Only `done` can have several faults.
-pub fn faults(database: Database, step: Step) -> List<Fault> {
+// What's wrong with the step, given that it's unsafe while `skips` stand. Only `done` can have
+// several faults.
+pub fn faults(database: Database, step: Step, skips: [Lsn] = []) -> List<Fault> {
   match step {
     :redo(lsn) => [Fault { mistake: redo_mistake(database, lsn), lsn }]
-    :skip(lsn) => [Fault { mistake: skip_mistake(database, lsn), lsn }]
+    :skip(lsn) => [Fault { mistake: skip_mistake(database, lsn, skips), lsn }]
     :undo(lsn) => [Fault { mistake: undo_mistake(database, lsn), lsn }]
     :done => unfinished_work(database)
   }
@@ -42,7 +44,9 @@ fn redo_mistake(database: Database, lsn: Lsn) -> Mistake {
   if lsn <= page.stamp { :double_redo } else { :jumped_stamp }
 }
 
-fn skip_mistake(database: Database, lsn: Lsn) -> Mistake {
+fn skip_mistake(database: Database, lsn: Lsn, skips: [Lsn]) -> Mistake {
+  if not skips.is_empty() and safety.is_safe(database, :skip(lsn)) { return :skipped_all }
+
   // A change after a torn page's stamp wasn't skipped on that stamp's word.
   page = database.pages[page_of(database, lsn)]
   if page.is_torn() and (lsn <= page.stamp or database.log[lsn - 1] is :image(_, _)) {
@@ -55,6 +59,22 @@ fn skip_mistake(database: Database, lsn: Lsn) -> Mistake {
   } else {
     :skipped_history
   }
+}
+
+// The record, and the fewest standing skips that make it unsafe to skip, in ascending order. The
+// groups are tried shortest first, and then lowest first, which settles a tie.
+pub fn skipped_together(database: Database, lsn: Lsn, skips: [Lsn]) -> List<Lsn> {
+  others = skips.filter(other => database.log[other - 1].page() == page_of(database, lsn)).sorted()
+  var groups: List<List<Lsn>> = [[]]
+  while not groups.is_empty() {
+    group = groups.remove(0)
+    if not safety.is_safe(database, :skip(lsn), group) { return (group + [lsn]).sorted() }
+    for other in others {
+      if group.all(member => member < other) { groups.push(group + [other]) }
+    }
+  }
+
+  panic("the skip is unsafe while those skips stand")
 }
 
 fn undo_mistake(database: Database, lsn: Lsn) -> Mistake {

@@ -16,8 +16,9 @@ pub fn applies(database: Database, step: Step) -> Bool {
   }
 }
 
-// Takes the step if it's safe, and returns whether it was.
-pub fn try_step(edit database: Database, step: Step) -> Bool {
+// Takes the step if it's safe, and returns whether it was. `skips` has the records whose skips
+// stand, and every page can be made right without redoing any of them.
+pub fn try_step(edit database: Database, edit skips: List<Lsn>, step: Step) -> Bool {
   require applies(database, step)
 
   // No step changes what the disk would recover to, and one that's refused changes nothing.
@@ -25,7 +26,7 @@ pub fn try_step(edit database: Database, step: Step) -> Bool {
     recovered_balance(database, account) == recovered_balance(old database, account)
   }
 
-  claim result or database == old database
+  claim result or (database == old database and skips == old skips)
 
   // Pages can be redone in any interleaving, and a page's updates undone in any order.
   claim if is_next_redo(old database, step) { result }
@@ -43,15 +44,38 @@ pub fn try_step(edit database: Database, step: Step) -> Bool {
     }
   }
 
-  if not is_safe(database, step) { return false }
+  if not is_safe(database, step, skips) { return false }
   recovery.apply(edit database, step)
+  match step {
+    :skip(lsn) => skips.push_unique(lsn)
+    :redo(lsn) => take_back_skips(edit skips, database, lsn)
+    :undo(_) | :done => {}  // A safe undo leaves its page with no need of a redo.
+  }
+
   true
 }
 
-pub fn is_safe(database: Database, step: Step) -> Bool {
+// A redo ends its own record's skip. If it wound the page back to an image, or left it needing a
+// skipped record, it also reopens the page's later skips. The earlier ones can stand, because the
+// changes after the new stamp are enough to make the page right.
+fn take_back_skips(edit skips: List<Lsn>, database: Database, redone: Lsn) {
+  skips.retain(lsn => lsn != redone)
+  number = database.log[redone - 1].page() else panic("the record is for a page")
+  later = skips.filter(lsn => lsn > redone and database.log[lsn - 1].page() == number)
+  if later.is_empty() { return }
+  if database.log[redone - 1] is :image(_, _) or not can_finish_without(database, number, skips) {
+    skips.retain(lsn => not later.has(lsn))
+  }
+}
+
+// With no `skips`, this says whether the step is safe by itself.
+pub fn is_safe(database: Database, step: Step, skips: [Lsn] = []) -> Bool {
   match step {
     :redo(_) | :undo(_) => harmed_disk(database, step) is none
-    :skip(lsn) => can_finish_without(database, lsn)
+    :skip(lsn) => {
+      number = database.log[lsn - 1].page() else return true
+      can_finish_without(database, number, skips.list() + [lsn])
+    }
     :done => [0, 1, 2].all(number => is_page_right(database, number))
   }
 }
@@ -101,11 +125,12 @@ pub fn has_right_balances(database: Database, number: PageNumber) -> Bool {
   true
 }
 
-// Searches for safe steps that make the record's page right without redoing that record.
-fn can_finish_without(database: Database, skipped: Lsn) -> Bool {
-  number = database.log[skipped - 1].page() else return true
-  others =
-    recovery.find_all(database.log, (lsn, record) => lsn != skipped and record.page() == number)
+// Searches for safe steps that make the page right without redoing any of the skipped records.
+fn can_finish_without(database: Database, number: PageNumber, skipped: [Lsn]) -> Bool {
+  others = recovery.find_all(
+    database.log,
+    (lsn, record) => record.page() == number and not skipped.has(lsn),
+  )
   loose = recovery.loose_updates(database.log).filter(lsn => database.log[lsn - 1].page() == number)
 
   var trial = copy database, reached: List<disk.Page> = [database.pages[number]], next = 0

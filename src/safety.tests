@@ -5,8 +5,9 @@ import ./workload { Fate, Recipe }
 
 // Returns the first step that's refused.
 fn first_refused(take database: Database, steps: [Step]) -> Step? {
+  var skips = List<Lsn>()
   for step in steps {
-    if not try_step(edit database, step) { return step }
+    if not try_step(edit database, edit skips, step) { return step }
   }
 
   none
@@ -72,7 +73,7 @@ test "every verdict along a random safe walk is the model's" (
   set_time_limit(120s)
   var rng = random.new(seed)
   history = workload.draw(edit rng, Recipe { fates: copy fates[..], tears_page })
-  var database = disk.decode(history.crash())
+  var database = disk.decode(history.crash()), skips = List<Lsn>()
   var plain =
     model.read(history.crash(), disk.accounts().map(account => history.committed_balance(account)))
   for _ in 0..8 {
@@ -91,7 +92,7 @@ test "every verdict along a random safe walk is the model's" (
     }
 
     (step, next) = rng.choice(moves) else break
-    expect try_step(edit database, step)
+    expect try_step(edit database, edit skips, step)
     plain = next
   }
 

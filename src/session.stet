@@ -20,6 +20,7 @@ data FirstMistake { number: Int, step: Step, mistake: Mistake }
 pub type Session {
   choice: Choice,
   database: Database,
+  skips: List<Lsn> = [],
   marks: Map<Lsn, Text> = Map(),
   decisions: Int = 0,
   unsafe_decisions: Int = 0,
@@ -137,7 +138,8 @@ fn Session.decide(edit self, step: Step) -> Text {
 
   @decisions += 1
   before = copy @database
-  if not safety.try_step(edit @database, step) { return @refuse(step) }
+  skips_before = copy @skips
+  if not safety.try_step(edit @database, edit @skips, step) { return @refuse(step) }
 
   match step {
     :redo(lsn) => @mark_redone(lsn)
@@ -149,7 +151,13 @@ fn Session.decide(edit self, step: Step) -> Text {
     }
   }
 
-  wrapped("Safe. {explain.safe_step(before, step, @database)}")
+  var reply = "Safe. {explain.safe_step(before, step, @database)}"
+  reopened = skips_before.filter(lsn => step != :redo(lsn) and not @skips.has(lsn))
+  if not reopened.is_empty() {
+    reply.add(" Decide again: {view.numbers(reopened.sorted())}.")
+  }
+
+  wrapped(reply)
 }
 
 fn Session.mark_redone(edit self, lsn: Lsn) {
@@ -162,7 +170,7 @@ fn Session.mark_redone(edit self, lsn: Lsn) {
 }
 
 fn Session.refuse(edit self, step: Step) -> Text {
-  explanation = explain.unsafe_step(@database, step)
+  explanation = explain.unsafe_step(@database, step, @skips)
   @unsafe_decisions += 1
   if @first_mistake is none {
     @first_mistake = FirstMistake { number: @decisions, step, mistake: explanation.mistake }

@@ -14,19 +14,25 @@ test "a worked solution gives a reason for each decision" {
 
 test "every step of a worked solution is accepted" (seed: u64, scale: Scale) {
   set_time_limit(120s)
-  var database = Choice { trap: each(Trap.all), seed, scale }.crashed_disk()
-  for advised in worked_solution(database) { expect safety.try_step(edit database, advised.step) }
+  var database = Choice { trap: each(Trap.all), seed, scale }.crashed_disk(), skips = List<Lsn>()
+  for advised in worked_solution(database) {
+    expect safety.try_step(edit database, edit skips, advised.step)
+  }
 }
 
 test "hints lead to the end from wherever a student has wandered" (seed: u64) {
   var database = Choice { trap: each(Trap.all), seed }.crashed_disk(), rng = random.new(seed)
+  var skips = List<Lsn>()
   for _ in 0..rng.below(60) {
     lsn = 1 + rng.below(database.log.size)
     step = if rng.below(2) == 0 { Step.redo(lsn) } else { Step.undo(lsn) }
-    if safety.applies(database, step) { _ = safety.try_step(edit database, step) }
+    if safety.applies(database, step) { _ = safety.try_step(edit database, edit skips, step) }
   }
 
   // No record needs more than a redo and an undo.
-  for _ in 0..2 * database.log.size { expect safety.try_step(edit database, hint(database).step) }
+  for _ in 0..2 * database.log.size {
+    expect safety.try_step(edit database, edit skips, hint(database).step)
+  }
+
   expect hint(database).step == :done
 }

@@ -8,6 +8,8 @@ pub fn signed(amount: i16) -> Text {
   if amount < 0 { "{amount}" } else { "+{amount}" }
 }
 
+pub fn numbers(records: [Lsn]) -> Text { records.map(lsn => "{lsn}").join(", ") }
+
 pub fn change_text(change: Change) -> Text { "{change.account.name()} {signed(change.amount)}" }
 
 fn balance_cells(page: PageNumber, balances: Balances) -> List<Text> {
