@@ -26,6 +26,7 @@
 - A torn commit stays in the log, and new compensations go after it, so that record numbers never change meaning.
 - A line that can't be understood, or a step on a record that it can't act on, isn't counted as a mistake.
 - Hints are counted in the closing line of a clean run, but don't change the exit code.
+- A disk has room for `skipped-all` if a student who follows the textbook can at some point make it by skipping records that they haven't redone.
 - `shrink` keeps the first mistake of the current exercise, and always starts from the full one. It declines if the result wouldn't be shorter than the current one.
 - A full exercise always has a change to redo, and never has a trap that's later in the list than its own.
 - A seed is any whole number from 0 to 2^64 - 1. One that the program picks is below a million.

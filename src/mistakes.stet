@@ -137,6 +137,7 @@ pub fn torn_commit_of(log: [Record], transaction: Transaction) -> Lsn? {
 
 // Whether a student who had been following the textbook could make this mistake with one step.
 // Repeating a step, or acting on a record of their own, doesn't count, since any disk allows that.
+// For skipped_all, they may first take other skips, though not of a record that they've redone.
 pub fn invites(crashed: Database, mistake: Mistake) -> Bool {
   var untried: List<Step> = [:done]
   for lsn in recovery.find_all(crashed.log, (_, record) => record.page() is not none) {
@@ -145,16 +146,28 @@ pub fn invites(crashed: Database, mistake: Mistake) -> Bool {
 
   var database = copy crashed
   for next in recovery.textbook_steps(crashed) + [Step.done] {
-    if untried.any(step => makes(database, step, mistake)) { return true }
-    untried.retain(step => step != next)
+    skips = if mistake == :skipped_all { accepted_skips(database, untried) } else { [] }
+    if untried.any(step => makes(database, step, skips, mistake)) { return true }
+    untried.retain(step => step != next and not (next is :redo(lsn) and step == :skip(lsn)))
     recovery.apply(edit database, next)
   }
 
   false
 }
 
-fn makes(database: Database, step: Step, mistake: Mistake) -> Bool {
+// The skips that would stand if the student tried all those in `steps`. If some are safe by
+// themselves but not together, one of them is left out, whatever order they're tried in.
+fn accepted_skips(database: Database, steps: [Step]) -> List<Lsn> {
+  var skips = List<Lsn>()
+  for step in steps {
+    if step is :skip(lsn) and safety.is_safe(database, step, skips) { skips.push(lsn) }
+  }
+
+  skips
+}
+
+fn makes(database: Database, step: Step, skips: [Lsn], mistake: Mistake) -> Bool {
   safety.applies(database, step)
-    and faults(database, step).any(fault => fault.mistake == mistake)
-    and not safety.is_safe(database, step)
+    and faults(database, step, skips).any(fault => fault.mistake == mistake)
+    and not safety.is_safe(database, step, skips)
 }

@@ -55,3 +55,14 @@ test "a disk invites only the mistakes that its own records allow" {
   expect invited(interrupted_rollback())
     == [:double_redo, :double_undo, :undid_compensation, :unfinished_rollback]
 }
+
+test "skipping too much is invited where a page has two ways to recover, at once or after a redo" {
+  image = Record.image(0, [540, 525, 500])
+  committed = crashed(1, 540, 500, [update(1, ana, 40), update(1, beto, 25), image, :commit(1)])
+  expect invites(committed, :skipped_all)
+
+  // This page is right as it is, and only needs record 2 or 3 once record 1 has been redone.
+  open = crashed(0, 500, 500, [update(1, ana, 40), update(1, beto, 25), image])
+  expect invites(open, :skipped_all)
+  expect not invites(torn_page(), :skipped_all)
+}

@@ -4,6 +4,7 @@ import ./choice { Choice }
 import ./disk
 import ./exercise
 import ./model { Model }
+import ./recovery
 import ./session { Session }
 import ./traps { Trap }
 
@@ -97,6 +98,45 @@ test "a redo that leaves its page needing a skipped record reopens it" {
   expect sitting.respond("redo 4")
     == "Safe. Diego goes from 640 to 600, and page B is stamped 4. Decide again: 5.\n"
   expect not sitting.respond("show").contains("<- skipped")
+}
+
+// Before each of the textbook's redos, a student tries to skip all that they haven't redone.
+fn can_skip_too_much(choice: Choice) -> Bool {
+  crashed = choice.crashed_disk()
+  var sitting = Session(choice), undecided = List.filled_by(crashed.log.size, index => index + 1)
+  for step in recovery.textbook_steps(crashed) {
+    :redo(redone) = step else break
+    var skipper = copy sitting
+    for lsn in undecided {
+      if skipper.respond("skip {lsn}").contains("no way to recover") { return true }
+    }
+
+    accept(edit sitting, ["{step}"])
+    undecided.retain(lsn => lsn != redone)
+  }
+
+  false
+}
+
+test "shrinking keeps room for skipping too much, and starts with no skip standing" {
+  var sitting = after(:torn_page, 7, ["skip 5"])
+  _ = sitting.respond("skip 7")
+  smaller = Choice { trap: :torn_page, seed: 7, scale: :small(:skipped_all) }
+  news = sitting.respond("shrink")
+  expect news.contains("still has room") and news.ends_with(Session(smaller).opening())
+  expect can_skip_too_much(smaller)
+}
+
+test "the room isn't just that of skipping an image after redoing it" {
+  expect can_skip_too_much(Choice { trap: :torn_page, seed: 0, scale: :small(:skipped_all) })
+}
+
+test "an exercise that keeps skipped-all has room for it if the full one does" (seed: u64) {
+  set_time_limit(120s)
+  trap = each(Trap.torn_page, Trap.perfect_storm)
+  if can_skip_too_much(Choice { trap, seed }) {
+    expect can_skip_too_much(Choice { trap, seed, scale: :small(:skipped_all) })
+  }
 }
 
 // A sitting, beside the model's disk and the skips that ought to stand, in ascending order.
