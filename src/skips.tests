@@ -100,6 +100,16 @@ test "a redo that leaves its page needing a skipped record reopens it" {
   expect not sitting.respond("show").contains("<- skipped")
 }
 
+test "a skip that a redo leaves standing stays on the screen" {
+  var sitting = after(:uncommitted, 11, ["skip 8"])
+  expect sitting.respond("redo 7") == "Safe. Hugo goes from 740 to 750, and page C is stamped 7.\n"
+  expect sitting.respond("show").lines().last_items(3) == [
+    "  7  ok        T3   update  C     Hugo +10    <- redone",
+    "  8  ok        T2   update  C     Irene -160  <- skipped",
+    "  9  ok        T3   commit",
+  ]
+}
+
 // Before each of the textbook's redos, a student tries to skip all that they haven't redone.
 fn can_skip_too_much(choice: Choice) -> Bool {
   crashed = choice.crashed_disk()
