@@ -225,6 +225,22 @@ fn Walk.take_any_step(edit self, edit rng: Rng) {
   }
 }
 
+// The records that `show` marks with this word.
+fn Walk.marked(edit self, word: Str) -> List<Int> {
+  rows = @sitting.respond("show").lines().filter(line => line.ends_with("<- {word}"))
+  rows.map(row => row.words().first()?.to_int() else panic("a row starts with its number"))
+}
+
+test "show marks just the skips that stand, unless they're marked redone or undone" (seed: u64) {
+  set_time_limit(120s)
+  var walk = Walk(each(Trap.all), seed), rng = random.new(seed)
+  for _ in 0..50 {
+    walk.take_any_step(edit rng)
+    written = walk.marked("redone") + walk.marked("undone")
+    expect walk.marked("skipped") == walk.standing.filter(lsn => not written.has(lsn))
+  }
+}
+
 test "every reply is the model's, and no page ever needs a record whose skip stands" (seed: u64) {
   set_time_limit(120s)
   var walk = Walk(each(Trap.all), seed), rng = random.new(seed)
