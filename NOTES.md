@@ -16,7 +16,7 @@
 
 ## Other rules
 - A skip is safe if the record's page can still be made right without redoing that record, or any whose skip stands. It says nothing about undoing it, and never changes the verdict on a redo, an undo or `done`.
-- An accepted skip stands until its record is redone or the skip is reopened. A refused one doesn't stand.
+- An accepted skip stands until its record is redone or the skip is reopened. A refused one doesn't stand. `show` marks it all that time, unless the record is marked redone or undone.
 - A skip that's unsafe by itself is explained as if it were the only one. Any other unsafe skip is `skipped-all`. Its explanation lists the record with the fewest standing skips that make it unsafe, and every account on the page that's wrong now. On a tie, the list whose first differing number is lower wins, so 1, 5 comes before 2, 3.
 - An accepted redo reopens the standing skips of all its page's later records if it redoes an image, or leaves the page needing a skipped record. The reply then ends with their numbers, as in "Decide again: 5, 9.", even for a record that was marked redone or undone.
 - An uncommitted change that never reached its page may be left out altogether, if nothing later has to be written to that page.

@@ -20,8 +20,8 @@ data FirstMistake { number: Int, step: Step, mistake: Mistake }
 pub type Session {
   choice: Choice,
   database: Database,
-  skips: List<Lsn> = [],
-  marks: Map<Lsn, Text> = Map(),
+  skips: List<Lsn> = [],          // The records whose skips stand.
+  marks: Map<Lsn, Text> = Map(),  // Those that are redone or undone.
   decisions: Int = 0,
   unsafe_decisions: Int = 0,
   first_mistake: FirstMistake? = none,
@@ -119,7 +119,11 @@ fn Session.hint(edit self) -> Text {
   wrapped("Try {advice.step}. {advice.reason}")
 }
 
-fn Session.evidence(self) -> Text { "{view.pages(@database)}\n{view.log(@database, @marks)}" }
+fn Session.evidence(self) -> Text {
+  var marks = copy @marks
+  for lsn in @skips { _ = marks.get_or_insert(lsn, "skipped") }
+  "{view.pages(@database)}\n{view.log(@database, marks)}"
+}
 
 fn Session.has_record(self, lsn: Lsn) -> Bool { 1 <= lsn <= @database.log.size }
 
@@ -143,7 +147,7 @@ fn Session.decide(edit self, step: Step) -> Text {
 
   match step {
     :redo(lsn) => @mark_redone(lsn)
-    :skip(lsn) => _ = @marks.get_or_insert(lsn, "skipped")
+    :skip(_) => {}
     :undo(lsn) => @marks[lsn] = "undone"
     :done => {
       @status = :finished
@@ -161,7 +165,7 @@ fn Session.decide(edit self, step: Step) -> Text {
 }
 
 fn Session.mark_redone(edit self, lsn: Lsn) {
-  // An image winds its page back, so the changes after it are to be decided again.
+  // An image winds its page back, so the changes after it no longer count as redone.
   for later in recovery.changes_after(@database.log, mistakes.page_of(@database, lsn), lsn) {
     if @marks.get(later) != "undone" { _ = @marks.swap_remove(later) }
   }
