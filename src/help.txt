@@ -9,6 +9,9 @@ Steps
   undo N    log a compensation for record N, and write that to the page
   done      open the database for business
   r, s and u are short for the first three. You don't have to type your skips.
+  Skips add up: a skip is unsafe if its page can't be made right without
+  redoing that record or another that you've skipped. A redo takes its record's
+  skip back. It may also reopen the page's later skips, and then says which.
 
 Reading the evidence
   A page's stamp says that it holds every change to it up to that record.

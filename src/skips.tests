@@ -110,6 +110,12 @@ test "a skip that a redo leaves standing stays on the screen" {
   ]
 }
 
+test "the help page says that skips add up, and that a redo takes one back" {
+  var sitting = after(:torn_page, 7, [])
+  page = sitting.respond("help").words().list().join(" ")
+  expect page.contains("Skips add up") and page.contains("A redo takes its record's skip back.")
+}
+
 // Before each of the textbook's redos, a student tries to skip all that they haven't redone.
 fn can_skip_too_much(choice: Choice) -> Bool {
   crashed = choice.crashed_disk()
