@@ -48,16 +48,20 @@ Skips add up. One is refused if its page can't be made right without redoing tha
 - Redoing a whole page's next change is always accepted, whatever has been done to the other pages.
 - Once a whole page has all its changes, its uncommitted updates can be undone in any order.
 - Undoing a committed change, a compensation or a change that's already been undone is always refused, if its amount isn't zero and its page can be recovered.
-- A refused step changes nothing.
+- A refused step changes nothing, on the disk or among the skips that stand.
+- An accepted skip stands until its record is redone. Only the redo of an earlier record of its page can end it sooner.
+- Skips never change the verdict on a redo, an undo or `done`.
 - `done` is accepted exactly when every page is whole and holds the balances that the textbook's formula gives (src/textbook.stet).
 - A whole page or record reads back from its bytes as it was written.
 
 **Checked on every call,** with a proof that the check can't be bypassed:
 - An accepted step leaves unchanged what the disk would recover to.
+- A new skip is accepted only if a search finds a way to make its page right without any skip that stands. The search is only tested.
 - Each exercise, full or shrunken, has its trap, and its bytes alone recover to the opening balances plus the committed changes. A shrunken one keeps room for the student's mistake if the full one had it. The definitions of the traps and mistakes are only tested.
 
 **Only tested:**
 - All other verdicts, including every skip, match those of a separate, slow model that reads the raw bytes and searches every safe order.
+- In random sittings, that model can make every page right without the skips that stand, after every step. It also agrees on which skips are blamed, reopened and marked.
 - A simulated student who reads only the screen solves the exercises, and students with a blind spot are caught by the matching trap, full or shrunken.
 - Explanations cite the right records, and the balances that they foretell come true.
 - Hints and worked solutions reach the end. Shrinking shortens the log, though not always to the shortest possible.

@@ -28,6 +28,34 @@ pub fn try_step(edit database: Database, edit skips: List<Lsn>, step: Step) -> B
 
   claim result or (database == old database and skips == old skips)
 
+  // Skips never change the verdict on another kind of step.
+  claim if step is not :skip(_) { result == is_safe(old database, step) }
+
+  // A skip starts to stand only by being accepted, and stands until its record is redone, or an
+  // earlier one of its page is.
+  claim every lsn: Lsn {
+    if not result {
+      skips.has(lsn) == (old skips).has(lsn)
+    } else if step is :redo(redone) and lsn >= redone {
+      if skips.has(lsn) { lsn != redone and (old skips).has(lsn) }
+    } else {
+      skips.has(lsn) == ((old skips).has(lsn) or step == :skip(lsn))
+    }
+  }
+
+  claim every lsn in old skips {
+    skips.has(lsn)
+      or (step is :redo(redone) and database.log[lsn - 1].page() == database.log[redone - 1].page())
+  }
+
+  // A new skip leaves the search a way to make its page right without any that stand.
+  claim if result
+      and step is :skip(lsn)
+      and not (old skips).has(lsn)
+      and database.log[lsn - 1].page() is some(number) {
+    can_finish_without(database, number, skips)
+  }
+
   // Pages can be redone in any interleaving, and a page's updates undone in any order.
   claim if is_next_redo(old database, step) { result }
   claim if has_logged_stamps(old database) and is_due_undo(old database, step) { result }
