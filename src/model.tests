@@ -100,6 +100,8 @@ pub fn Model.page_of(self, lsn: Int) -> Int? {
   if @log[lsn - 1].kind is 'U' | 'R' | 'I' { @log[lsn - 1].page } else { none }
 }
 
+pub fn Model.balance(self, page: Int, slot: Int) -> Int { @pages[page].balances[slot] }
+
 pub fn Model.is_image(self, lsn: Int) -> Bool { @log[lsn - 1].kind == 'I' }
 
 pub fn can_skip(model: Model, skipped: Int) -> Bool {

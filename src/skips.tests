@@ -174,11 +174,25 @@ fn Walk.skip(edit self, lsn: Int) {
     expect reply.contains("no way to recover") == model.can_skip(@plain, lsn)
     if model.can_skip(@plain, lsn) {
       expect reply.contains("one of records {listed(@fewest_to_blame(page, lsn))}, and")
+      expect reply.contains("As the page stands, {@wrong_now(page).join(", and ")}. The disk")
     }
   } else {
     expect reply.starts_with("Safe.")
     @standing = skipped
   }
+}
+
+fn Walk.wrong_now(self, page: Int) -> List<Text> {
+  var wrong = List<Text>()
+  for slot in 0..3 {
+    name = disk.Account { page, slot }.name()
+    (has, owed) = (@plain.balance(page, slot), @plain.owed[3 * page + slot])
+    if has != owed {
+      wrong.push("{name} would end up with {has} instead of {owed}")
+    }
+  }
+
+  wrong
 }
 
 // Goes through every subset of the page's standing skips, the shortest and then the lowest first.
