@@ -1,9 +1,7 @@
 # Notes
 
 ## Open questions about the spec
-- **What is a "safe" order?** We take it to mean that the power could fail again during or after any step, and a textbook recovery of that disk would still reach the right balances. So one shortcut is refused although its final balances are right: jumping a page's stamp over an uncommitted change that the page never got. A second recovery would undo that change, and take money that was never paid.
-- **Which trap does a shrunken exercise keep:** the difficulty that was chosen, or the mistake that the student made? We keep the difficulty always, and the mistake too whenever the crashed disk invites it.
-- **Which language?** The students are in Bogotá, but the spec is in English and names none. The trainer speaks English.
+None.
 
 ## Rules that must always hold
 1. I can solve every exercise from what the screen shows me.
@@ -15,6 +13,7 @@
 7. A shrunken exercise is smaller, and still has the trap.
 
 ## Other rules
+- A safe step has to survive a second crash. So one shortcut is refused although its final balances are right: jumping a page's stamp over an uncommitted change that the page never got. A second recovery would undo that change, and take money that was never paid.
 - A skip is safe if the record's page can still be made right without redoing that record, or any whose skip stands. It says nothing about undoing it, and never changes the verdict on a redo, an undo or `done`.
 - An accepted skip stands until its record is redone or the skip is reopened. A refused one doesn't stand. `show` marks it all that time, unless the record is marked redone or undone.
 - A skip that's unsafe by itself is explained as if it were the only one. Any other unsafe skip is `skipped-all`. Its explanation lists the record with the fewest standing skips that make it unsafe, and every account on the page that's wrong now. On a tie, the list whose first differing number is lower wins, so 1, 5 comes before 2, 3.
@@ -25,8 +24,11 @@
 - A page write during recovery is all or nothing. Only the first crash tears anything.
 - A torn commit stays in the log, and new compensations go after it, so that record numbers never change meaning.
 - A line that can't be understood, or a step on a record that it can't act on, isn't counted as a mistake.
+- Hints ignore skips, so one may advise redoing a record whose skip stands.
 - Hints are counted in the closing line of a clean run, but don't change the exit code.
+- A shrunken exercise keeps the chosen trap always, and the student's mistake too whenever the crashed disk has room for it.
 - A disk has room for `skipped-all` if a student who follows the textbook can at some point make it by skipping records that they haven't redone.
 - `shrink` keeps the first mistake of the current exercise, and always starts from the full one. It declines if the result wouldn't be shorter than the current one.
 - A full exercise always has a change to redo, and never has a trap that's later in the list than its own.
 - A seed is any whole number from 0 to 2^64 - 1. One that the program picks is below a million.
+- The trainer speaks English.
