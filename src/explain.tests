@@ -1,6 +1,7 @@
 import random
 import ./exercise
 import ./samples { ana, beto, crashed, update }
+import ./shrink
 import ./traps { Trap }
 
 fn said(database: Database, step: Step) -> List<Text> { unsafe_step(database, step).sentences() }
@@ -78,42 +79,98 @@ test "skipping a change that a torn page doesn't even claim to hold is a lost wr
   expect said(database, :skip(2))[2] == "Page A is torn, and no image of it comes after record 2."
 }
 
-// Takes the step although it's unsafe, lets the textbook finish, and reads the pages.
-fn balance_after(take database: Database, step: Step, account: Account) -> Int {
-  recovery.apply(edit database, step)
-  if step != :done {
-    for next in recovery.textbook_steps(database) {
-      if step is :skip(lsn) and next == :redo(lsn) { continue }
+// The textbook's steps, but for the redo of a skipped record.
+fn by_the_book(take database: Database, skipped: Lsn? = none) -> Database {
+  for next in recovery.textbook_steps(database) {
+    if not (next is :redo(lsn) and lsn == skipped) { recovery.apply(edit database, next) }
+  }
+
+  database
+}
+
+// Takes every write that's safe, but for the redo of a skipped image.
+fn without_image(take database: Database, image: Lsn) -> Database {
+  for next in every_step(database) {
+    if next != :redo(image) and safety.is_safe(database, next) {
       recovery.apply(edit database, next)
     }
   }
 
-  database.pages[account.page].balances[account.slot]
+  database
+}
+
+// Takes the step although it's unsafe, and plays out what the explanation's premise says.
+fn played_out(take database: Database, step: Step, premise: Str) -> Database {
+  match step {
+    :undo(lsn) if premise.starts_with("If the power failed between") => {
+      recovery.log_compensation(edit database, lsn)
+      by_the_book(database)
+    }
+    :redo(_) | :undo(_) => {
+      expect premise == "If recovery went on by the book from there"
+      recovery.apply(edit database, step)
+      by_the_book(database)
+    }
+    :skip(lsn) if database.log[lsn - 1] is :image(_, _) => {
+      expect premise == "As the page stands"
+      without_image(database, lsn)
+    }
+    :skip(lsn) => {
+      expect premise == "Without it"
+      by_the_book(database, lsn)
+    }
+    :done => {
+      expect premise == "As the page stands"
+      database
+    }
+  }
+}
+
+fn every_step(database: Database) -> List<Step> {
+  var steps: List<Step> = [:done]
+  for lsn in 1..=database.log.size { steps.extend([:redo(lsn), :skip(lsn), :undo(lsn)]) }
+  steps.filter(step => safety.applies(database, step))
+}
+
+// Returns the harms, having checked that there are some, and that they come true.
+fn checked_harms(database: Database, step: Step) -> List<Harm> {
+  explanation = unsafe_step(database, step)
+  expect not explanation.harms.is_empty()
+  ending = played_out(database, step, explanation.premise)
+  for harm in explanation.harms {
+    expect harm.gets == ending.pages[harm.account.page].balances[harm.account.slot]
+    expect harm.gets != harm.owed
+  }
+
+  explanation.harms
+}
+
+test "the harm of a skipped image comes true" {
+  expect checked_harms(samples.torn_page(), :skip(1))
+    == [Harm { account: beto, gets: 500, owed: 525 }]
+}
+
+test "the harm of an undo that's cut short comes true" {
+  expect checked_harms(crashed(2, 540, 525, samples.interrupted_rollback().log), :undo(2))
+    == [Harm { account: beto, gets: 475, owed: 500 }]
 }
 
 test "every unsafe step has an explanation, and the harm that it foretells comes true" (seed: u64) {
   set_time_limit(120s)
-  history = exercise.generate(each(Trap.all), seed)
+  trap = each(Trap.all)
+  full = exercise.generate(trap, seed)
+  history = if each(false, true) { shrink.shrink(full, trap, :double_undo) } else { full }
   var database = exercise.crashed_disk(history), rng = random.new(seed)
   for _ in 0..8 {
-    var steps: List<Step> = [:done], moves = List<Step>()
-    for lsn in 1..=database.log.size { steps.extend([:redo(lsn), :skip(lsn), :undo(lsn)]) }
-
-    for step in steps.filter(step => safety.applies(database, step)) {
+    var moves = List<Step>()
+    for step in every_step(database) {
       if safety.is_safe(database, step) {
         if step is :redo(_) | :undo(_) { moves.push(step) }
         continue
       }
 
-      explanation = unsafe_step(database, step)
-      expect not explanation.harms.is_empty()
-      for harm in explanation.harms {
+      for harm in checked_harms(database, step) {
         expect harm.owed == history.committed_balance(harm.account)
-
-        // These two are about a page that's never rebuilt, and about an undo that's cut short.
-        if step is :skip(lsn) and database.log[lsn - 1] is :image(_, _) { continue }
-        if explanation.premise.contains("power failed") { continue }
-        expect harm.gets == balance_after(database, step, harm.account)
       }
     }
 
