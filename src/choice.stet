@@ -3,6 +3,7 @@ import ./disk { Database }
 import ./exercise
 import ./mistakes { Mistake }
 import ./shrink
+import ./textbook
 import ./traps { Trap }
 
 pub type Scale = full | small(keeping: Mistake?)
@@ -10,6 +11,7 @@ pub data Choice { trap: Trap, seed: u64, scale: Scale = :full }
 
 pub fn Choice.crashed_disk(self) -> Database uses nothing {
   claim @trap.is_in(result)
+  claim textbook.has_logged_stamps(result)
 
   full = exercise.generate(@trap, @seed)
   match @scale {

@@ -179,6 +179,11 @@ fn load_change(bytes: RecordBytes) -> Change? {
 
 fn load_amount(bytes: [u8], at: Size) -> i16 { i16.wrap(bytes.load_be16(at)) }
 
+// A page's stamp, in the bytes of a whole disk.
+pub spec fn stored_stamp(bytes: [u8], number: PageNumber) -> Int {
+  bytes.be16(number * page_size + 2) else 0
+}
+
 pub fn Database.encode(self) -> List<u8> {
   var bytes = List<u8>()
   for number, page in @pages { bytes.extend(encode_page(number, page)) }
@@ -187,6 +192,11 @@ pub fn Database.encode(self) -> List<u8> {
 }
 
 pub fn decode(bytes: [u8]) -> Database {
+  claim if succeeds {
+    bytes.size == log_start + result.log.size * record_size
+      and every number: PageNumber { result.pages[number].stamp == stored_stamp(bytes, number) }
+  }
+
   if bytes.size < log_start or (bytes.size - log_start) % record_size != 0 { fail Malformed {} }
 
   pages = each_page(number => {

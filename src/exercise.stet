@@ -3,12 +3,15 @@ import random
 import ./disk { Database }
 import ./history { History }
 import ./recovery
+import ./textbook
 import ./traps { Trap }
 import ./workload
 
 // The only way from a history to the student. It goes through the bytes, so that nothing which
 // judges or explains a step can know more than the disk says.
 pub fn crashed_disk(history: History) -> Database {
+  claim textbook.has_logged_stamps(result)
+
   disk.decode(history.crash()) catch _ { panic("the engine writes well-formed disks") }
 }
 

@@ -36,6 +36,10 @@ pub fn History.committed_balance(self, account: Account) -> Int {
 }
 
 pub fn History.crash(self) -> List<u8> {
+  claim every number: PageNumber {
+    disk.log_start + disk.stored_stamp(result, number) * disk.record_size <= result.size
+  }
+
   cached = disk.each_page(number => Page { stamp: 0, balances: @opening[number] })
   stored = disk.each_page(number => disk.encode_page(number, cached[number]))
   var engine = Engine { cached, stored }
@@ -53,6 +57,9 @@ type Engine {
   started: Set<Transaction> = Set(),
   in_effect: List<(Lsn, Change)> = [],
 }
+  // The log is written first, so no page is ever stamped beyond it.
+  claim every page in @cached { page.stamp * disk.record_size <= @log.size }
+  claim every page in @stored { Int(page.load_be16(2)) * disk.record_size <= @log.size }
 
 fn Engine.run(edit self, event: Event) {
   match event {
@@ -98,7 +105,24 @@ fn Engine.write(edit self, record: Record, change: Change) {
 
 fn Engine.flush(edit self, number: PageNumber, sectors: Sectors) {
   bytes = disk.encode_page(number, @cached[number])
-  for at, byte in bytes {
-    if (sectors >> (at / disk.sector_size)) & 1 == 1 { @stored[number][at] = byte }
-  }
+  @stored[number] = overwritten(@stored[number], bytes, sectors)
 }
+
+fn overwritten(stored: PageBytes, fresh: PageBytes, sectors: Sectors) -> PageBytes {
+  // The stamp is within one sector, so it's never part old and part new.
+  claim result.load_be16(2) == stored.load_be16(2) or result.load_be16(2) == fresh.load_be16(2)
+
+  var bytes = stored
+  for at, byte in fresh {
+    invariant every first in 0..disk.sector_size {
+      bytes[first]
+        == if first < at and has_sector(sectors, 0) { fresh[first] } else { stored[first] }
+    }
+
+    if has_sector(sectors, at / disk.sector_size) { bytes[at] = byte }
+  }
+
+  bytes
+}
+
+fn has_sector(sectors: Sectors, sector: Size) -> Bool { (sectors >> sector) & 1 == 1 }

@@ -28,6 +28,9 @@ pub fn try_step(edit database: Database, edit skips: List<Lsn>, step: Step) -> B
 
   claim result or (database == old database and skips == old skips)
 
+  // No step stamps a page beyond the log.
+  claim if has_logged_stamps(old database) { has_logged_stamps(database) }
+
   // Skips never change the verdict on another kind of step.
   claim if step is not :skip(_) { result == is_safe(old database, step) }
 

@@ -7,6 +7,7 @@ import ./mistakes { Mistake }
 import ./recovery { Step }
 import ./request
 import ./safety
+import ./textbook
 import ./tutor
 import ./view
 
@@ -29,6 +30,8 @@ pub type Session {
   has_shrunk: Bool = false,
   pub readonly status: Status = :playing,
 }
+  // So the judge's claims apply to every step of every sitting.
+  claim textbook.has_logged_stamps(@database)
 
 pub fn Session.new(choice: Choice) -> Session {
   Session { choice, database: choice.crashed_disk() }
