@@ -182,6 +182,23 @@ pub fn apply(edit database: Database, step: Step) {
     every account: Account { outcome(database, account) == outcome(old database, account) }
   }
 
+  // An undo stamps its page with the end of the log, so recovery would only go on undoing it.
+  claim if textbook.has_logged_stamps(old database)
+      and step is :undo(lsn)
+      and needs_undo((old database).log, lsn)
+      and (old database).log[lsn - 1] is :update(change) {
+    every account: Account {
+      if account.page == change.account.page {
+        outcome(database, account) is some(now)
+          and now
+            == (old database).pages[account.page].balances[account.slot]
+              - to_undo((old database).log, account, (old database).log.size)
+      } else {
+        outcome(database, account) == outcome(old database, account)
+      }
+    }
+  }
+
   match step {
     :redo(lsn) => redo(edit database, lsn)
     :undo(lsn) => {

@@ -2,6 +2,7 @@
 // a copy, and asks what a textbook recovery would make of the disk if the power failed again. So
 // it takes any order of steps that does no harm, including ones that no textbook would choose.
 import ./disk { Account, Database, Lsn, PageNumber }
+import ./plans { is_safe_redo, only_needs_undos, sheet_of }
 import ./recovery { Step, recovered_balance }
 import ./textbook { has_logged_stamps, is_due_undo, is_next_redo, is_wrongful_undo, outcome }
 
@@ -57,6 +58,19 @@ pub fn try_step(edit database: Database, edit skips: List<Lsn>, step: Step) -> B
       and not (old skips).has(lsn)
       and database.log[lsn - 1].page() is some(number) {
     can_finish_without(database, number, skips)
+  }
+
+  // A redo is accepted exactly when the page that it leaves would survive a second crash.
+  claim if step is :redo(lsn) and (old database).log[lsn - 1].page() is some(number) {
+    result == is_safe_redo(old database, number, sheet_of((old database).pages[number]), lsn)
+  }
+
+  // An update that needs an undo can have it exactly when its page needs nothing but undos.
+  claim if has_logged_stamps(old database)
+      and step is :undo(lsn)
+      and textbook.needs_undo((old database).log, lsn)
+      and (old database).log[lsn - 1].page() is some(number) {
+    result == only_needs_undos(old database, number, sheet_of((old database).pages[number]))
   }
 
   // Pages can be redone in any interleaving, and a page's updates undone in any order.
@@ -116,6 +130,16 @@ pub fn harmed_disk(database: Database, step: Step) -> Database? {
   claim if is_next_redo(database, step) { result is none }
   claim if has_logged_stamps(database) and is_due_undo(database, step) { result is none }
   claim if has_logged_stamps(database) and is_wrongful_undo(database, step) { result is not none }
+  claim if step is :redo(lsn) and database.log[lsn - 1].page() is some(number) {
+    (result is none) == is_safe_redo(database, number, sheet_of(database.pages[number]), lsn)
+  }
+
+  claim if has_logged_stamps(database)
+      and step is :undo(lsn)
+      and textbook.needs_undo(database.log, lsn)
+      and database.log[lsn - 1].page() is some(number) {
+    (result is none) == only_needs_undos(database, number, sheet_of(database.pages[number]))
+  }
 
   var after = copy database
   recovery.apply(edit after, step)
