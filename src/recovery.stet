@@ -27,6 +27,11 @@ pub fn find(log: [Record], matches: fn(Record) -> Bool) -> Lsn? {
 
 // Returns the numbers of all the records that match, in order.
 pub fn find_all(log: [Record], matches: fn(Lsn, Record) -> Bool) -> List<Lsn> {
+  claim every lsn in result { 1 <= lsn <= log.size and matches(lsn, log[lsn - 1]) }
+  claim every lsn: Lsn {
+    if 1 <= lsn <= log.size and matches(lsn, log[lsn - 1]) { result.has(lsn) }
+  }
+
   var found = List<Lsn>()
   for index, record in log {
     if matches(index + 1, record) { found.push(index + 1) }

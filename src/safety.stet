@@ -1,8 +1,8 @@
 // Decides whether a step is safe. It has no answer key and no list of rules: it tries the step on
 // a copy, and asks what a textbook recovery would make of the disk if the power failed again. So
 // it takes any order of steps that does no harm, including ones that no textbook would choose.
-import ./disk { Account, Database, Lsn, PageNumber }
-import ./plans { is_safe_redo, only_needs_undos, sheet_of }
+import ./disk { Account, Database, Lsn, Page, PageNumber, Record }
+import ./plans { can_finish, is_safe_redo, only_needs_undos, sheet_of }
 import ./recovery { Step, recovered_balance }
 import ./textbook { has_logged_stamps, is_due_undo, is_next_redo, is_wrongful_undo, outcome }
 
@@ -50,6 +50,14 @@ pub fn try_step(edit database: Database, edit skips: List<Lsn>, step: Step) -> B
   claim every lsn in old skips {
     skips.has(lsn)
       or (step is :redo(redone) and database.log[lsn - 1].page() == database.log[redone - 1].page())
+  }
+
+  // A skip is accepted exactly when its page can be made right without it, or any that stands.
+  claim if has_logged_stamps(old database) and step is :skip(lsn) {
+    result == match database.log[lsn - 1].page() {
+      some(number) => can_finish(database, number, old skips + [lsn])
+      none => true
+    }
   }
 
   // A new skip leaves the search a way to make its page right without any that stand.
@@ -169,6 +177,8 @@ fn recovers_alike(a: Database, b: Database) -> Bool {
 }
 
 fn is_page_right(database: Database, number: PageNumber) -> Bool {
+  claim result == plans.is_right(database, number, sheet_of(database.pages[number]))
+
   not database.pages[number].is_torn() and has_right_balances(database, number)
 }
 
@@ -182,28 +192,95 @@ pub fn has_right_balances(database: Database, number: PageNumber) -> Bool {
 
 // Searches for safe steps that make the page right without redoing any of the skipped records.
 fn can_finish_without(database: Database, number: PageNumber, skipped: [Lsn]) -> Bool {
+  claim if has_logged_stamps(database) { result == can_finish(database, number, skipped) }
+
   others = recovery.find_all(
     database.log,
     (lsn, record) => record.page() == number and not skipped.has(lsn),
   )
-  loose = recovery.loose_updates(database.log).filter(lsn => database.log[lsn - 1].page() == number)
+  loose = loose_updates_on(database.log, number)
 
-  var trial = copy database, reached: List<disk.Page> = [database.pages[number]], next = 0
+  var trial = copy database, reached: List<Page> = [database.pages[number]], next = 0
   while reached.get(next) is some(page) {
-    next += 1
-    trial.pages[number] = page
+    invariant 0 <= next <= reached.size
+      and plans.is_among(reached, sheet_of(database.pages[number]))
+    invariant trial.log == database.log
+    invariant every other: PageNumber {
+      other == number or trial.pages[other] == database.pages[other]
+    }
 
-    // One safe undo leaves the page up to date, so the page's other undos are safe after it.
-    if is_page_right(trial, number) or loose.any(lsn => harmed_disk(trial, :undo(lsn)) is none) {
+    invariant every found in reached { plans.leads_here(database, number, skipped, found) }
+    invariant if has_logged_stamps(database) {
+      plans.is_explored(database, number, skipped, reached, next)
+    }
+
+    trial.pages[number] = page
+    prove every account: Account { outcome(trial, account) == outcome(database, account) }
+    if needs_no_redo(trial, number, loose) {
+      proof plans.finishes_by(database, number, sheet_of(page), skipped, plans.Plan { redos: [] })
       return true
     }
 
-    for lsn in others {
-      var after = copy trial
-      recovery.redo(edit after, lsn)
-      if recovers_alike(trial, after) { reached.push_unique(after.pages[number]) }
-    }
+    spec before = reached
+    add_redone(edit reached, trial, number, others)
+    proof plans.explores_one_more(database, trial, number, skipped, others, before, reached, next)
+    next += 1
+  }
+
+  proof if has_logged_stamps(database) {
+    plans.dead_end(database, number, sheet_of(database.pages[number]), skipped, reached)
   }
 
   false
+}
+
+fn loose_updates_on(log: [Record], number: PageNumber) -> List<Lsn> {
+  claim every lsn in result {
+    textbook.needs_undo(log, lsn) and textbook.changes_page(log[lsn - 1], number)
+  }
+
+  claim result.is_empty() == not plans.has_loose_update(log, number)
+
+  recovery.find_all(log, (lsn, record) => record.page() == number and recovery.is_loose(log, lsn))
+}
+
+// One safe undo leaves the page up to date, so the page's other undos are safe after it.
+fn needs_no_redo(database: Database, number: PageNumber, loose: [Lsn]) -> Bool {
+  proved require every lsn in loose {
+    textbook.needs_undo(database.log, lsn) and textbook.changes_page(database.log[lsn - 1], number)
+  }
+
+  proved require loose.is_empty() == not plans.has_loose_update(database.log, number)
+  claim if has_logged_stamps(database) {
+    result == plans.needs_no_redo(database, number, sheet_of(database.pages[number]))
+  }
+
+  is_page_right(database, number) or loose.any(lsn => harmed_disk(database, :undo(lsn)) is none)
+}
+
+// Adds each page that one safe redo of these records could leave.
+fn add_redone(edit reached: List<Page>, database: Database, number: PageNumber, records: [Lsn]) {
+  proved require every lsn in records {
+    1 <= lsn <= database.log.size and plans.writes_page(database.log[lsn - 1], number)
+  }
+
+  claim plans.adds_each_redo(database, number, records, old reached, reached)
+
+  for lsn in records {
+    if safely_redone(database, number, lsn) is some(page) { reached.push_unique(page) }
+  }
+}
+
+// The page after a redo, if that's safe.
+fn safely_redone(database: Database, number: PageNumber, lsn: Lsn) -> Page? {
+  proved require 1 <= lsn <= database.log.size and plans.writes_page(database.log[lsn - 1], number)
+  spec sheet = sheet_of(database.pages[number])
+  claim (result is not none) == is_safe_redo(database, number, sheet, lsn)
+  claim if result is some(page) {
+    sheet_of(page) == plans.redone(database.log[lsn - 1], lsn, number, sheet)
+  }
+
+  var after = copy database
+  recovery.redo(edit after, lsn)
+  if recovers_alike(database, after) { after.pages[number] } else { none }
 }
