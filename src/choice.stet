@@ -1,5 +1,5 @@
 // All that it takes to get an exercise again, on any machine.
-import ./disk { Database }
+import ./disk { Account, Database }
 import ./exercise
 import ./mistakes { Mistake }
 import ./shrink
@@ -12,6 +12,7 @@ pub data Choice { trap: Trap, seed: u64, scale: Scale = :full }
 pub fn Choice.crashed_disk(self) -> Database uses nothing {
   claim @trap.is_in(result)
   claim textbook.has_logged_stamps(result)
+  claim every account: Account { textbook.outcome(result, account) is not none }
 
   full = exercise.generate(@trap, @seed)
   match @scale {

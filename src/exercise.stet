@@ -1,6 +1,6 @@
 // Turns a trap and a seed into a crashed disk.
 import random
-import ./disk { Database }
+import ./disk { Account, Database }
 import ./history { History }
 import ./recovery
 import ./textbook
@@ -17,6 +17,12 @@ pub fn crashed_disk(history: History) -> Database {
 
 // The disk has the trap, and enough evidence to give every owner what they're owed.
 pub fn is_fair(history: History, trap: Trap) -> Bool {
+  claim if result {
+    every account: Account {
+      textbook.outcome(crashed_disk(history), account) == history.committed_balance(account)
+    }
+  }
+
   database = crashed_disk(history)
   disk.accounts().all(
     account => recovery.recovered_balance(database, account) == history.committed_balance(account)

@@ -3,6 +3,7 @@
 // it takes any order of steps that does no harm, including ones that no textbook would choose.
 import ./disk { Account, Database, Lsn, Page, PageNumber, Record }
 import ./plans { can_finish, is_safe_redo, only_needs_undos, sheet_of }
+import ./progress { has_no_dead_end }
 import ./recovery { Step, recovered_balance }
 import ./textbook { has_logged_stamps, is_due_undo, is_next_redo, is_wrongful_undo, outcome }
 
@@ -29,6 +30,23 @@ pub fn try_step(edit database: Database, edit skips: List<Lsn>, step: Step) -> B
 
   claim result or (database == old database and skips == old skips)
 
+  // One that's accepted writes what it says, and a skip or `done` writes nothing.
+  claim if result {
+    match step {
+      :redo(lsn) => database.log == (old database).log and every number: PageNumber {
+        sheet = sheet_of((old database).pages[number])
+        sheet_of(database.pages[number])
+          == if plans.writes_page(database.log[lsn - 1], number) {
+            plans.redone(database.log[lsn - 1], lsn, number, sheet)
+          } else {
+            sheet
+          }
+      }
+      :undo(lsn) => progress.is_undone(old database, database, lsn)
+      :skip(_) | :done => database == old database
+    }
+  }
+
   // No step stamps a page beyond the log.
   claim if has_logged_stamps(old database) { has_logged_stamps(database) }
 
@@ -50,6 +68,11 @@ pub fn try_step(edit database: Database, edit skips: List<Lsn>, step: Step) -> B
   claim every lsn in old skips {
     skips.has(lsn)
       or (step is :redo(redone) and database.log[lsn - 1].page() == database.log[redone - 1].page())
+  }
+
+  // Whatever the step, every page can still be made right without the skips that then stand.
+  claim if has_logged_stamps(old database) and has_no_dead_end(old database, old skips) {
+    has_no_dead_end(database, skips)
   }
 
   // A skip is accepted exactly when its page can be made right without it, or any that stands.
@@ -105,6 +128,17 @@ pub fn try_step(edit database: Database, edit skips: List<Lsn>, step: Step) -> B
     :undo(_) | :done => {}  // A safe undo leaves its page with no need of a redo.
   }
 
+  proof if has_logged_stamps(old database) and has_no_dead_end(old database, old skips) {
+    match step {
+      :skip(lsn) => progress.skip_leaves_no_dead_end(database, old skips, lsn, skips)
+      :redo(lsn) => if database.log[lsn - 1].page() is some(number) {
+        progress.redo_leaves_no_dead_end(old database, database, number, old skips, skips)
+      }
+      :undo(lsn) => progress.undo_leaves_no_dead_end(old database, database, lsn, skips)
+      :done => {}
+    }
+  }
+
   true
 }
 
@@ -112,6 +146,18 @@ pub fn try_step(edit database: Database, edit skips: List<Lsn>, step: Step) -> B
 // skipped record, it also reopens the page's later skips. The earlier ones can stand, because the
 // changes after the new stamp are enough to make the page right.
 fn take_back_skips(edit skips: List<Lsn>, database: Database, redone: Lsn) {
+  claim if has_logged_stamps(database)
+      and database.log[redone - 1].page() is some(number)
+      and not database.pages[number].is_torn()
+      and database.pages[number].stamp == redone {
+    can_finish(database, number, skips)
+  } by {
+    if database.log[redone - 1].page() is some(number)
+        and progress.is_clear_after(database.log, number, skips, redone) {
+      progress.whole_page_finishes(database, number, skips)
+    }
+  }
+
   skips.retain(lsn => lsn != redone)
   number = database.log[redone - 1].page() else panic("the record is for a page")
   later = skips.filter(lsn => lsn > redone and database.log[lsn - 1].page() == number)

@@ -4,6 +4,7 @@ import ./choice { Choice }
 import ./disk { Database, Lsn }
 import ./explain
 import ./mistakes { Mistake }
+import ./progress
 import ./recovery { Step }
 import ./request
 import ./safety
@@ -33,8 +34,13 @@ pub type Session {
   // So the judge's claims apply to every step of every sitting.
   claim textbook.has_logged_stamps(@database)
 
+  // Every page can be made right without redoing a record whose skip stands.
+  claim progress.has_no_dead_end(@database, @skips)
+
 pub fn Session.new(choice: Choice) -> Session {
-  Session { choice, database: choice.crashed_disk() }
+  database = choice.crashed_disk()
+  proof progress.starts_with_no_dead_end(database)
+  Session { choice, database }
 }
 
 // The exercise that the sitting began with was finished, with no unsafe step.
