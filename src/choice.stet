@@ -1,6 +1,7 @@
 // All that it takes to get an exercise again, on any machine.
 import ./disk { Account, Database }
 import ./exercise
+import ./history { History }
 import ./mistakes { Mistake }
 import ./shrink
 import ./textbook
@@ -13,11 +14,28 @@ pub fn Choice.crashed_disk(self) -> Database uses nothing {
   claim @trap.is_in(result)
   claim textbook.has_logged_stamps(result)
   claim every account: Account { textbook.outcome(result, account) is not none }
+  claim @has_right_outcome(result)
+
+  exercise.crashed_disk(@history())
+}
+
+// What happened before the crash, which the student never sees.
+pub fn Choice.history(self) -> History uses nothing {
+  claim exercise.is_fair(result, @trap)
 
   full = exercise.generate(@trap, @seed)
   match @scale {
-    :full => exercise.crashed_disk(full)
-    :small(mistake) => exercise.crashed_disk(shrink.shrink(full, @trap, mistake))
+    :full => full
+    :small(mistake) => shrink.shrink(full, @trap, mistake)
+  }
+}
+
+// The disk recovers to each account's opening balance plus its committed changes.
+pub spec fn Choice.has_right_outcome(self, database: Database) -> Bool {
+  if @history() returns history {
+    every account: Account {
+      textbook.outcome(database, account) == history.committed_balance(account)
+    }
   }
 }
 

@@ -37,6 +37,16 @@ pub type Session {
   // Every page can be made right without redoing a record whose skip stands.
   claim progress.has_no_dead_end(@database, @skips)
 
+  // A finished sitting has whole pages, which hold just what the owners are owed.
+  claim @choice.has_right_outcome(@database)
+  claim if @status == :finished {
+    every account: disk.Account {
+      page = @database.pages[account.page]
+      not page.is_torn()
+        and textbook.outcome(@database, account) == Int(page.balances[account.slot])
+    }
+  }
+
 pub fn Session.new(choice: Choice) -> Session {
   database = choice.crashed_disk()
   proof progress.starts_with_no_dead_end(database)
@@ -58,6 +68,8 @@ pub fn Session.opening(self) -> Text {
 }
 
 pub fn Session.respond(edit self, line: Str) -> Text {
+  proved require @status == :playing
+
   asked = request.parse(line) else return "I don't know that one. Try redo 3, or type help.\n"
   match asked {
     :step(step) => return @decide(step)
@@ -141,6 +153,8 @@ fn Session.no_such_record(self) -> Text {
 }
 
 fn Session.decide(edit self, step: Step) -> Text {
+  proved require @status == :playing
+
   if not safety.applies(@database, step) {
     if step is :redo(lsn) | :undo(lsn) and @has_record(lsn) {
       return "Record {lsn} changes no balance, so that step would do nothing.\n"
