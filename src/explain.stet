@@ -9,6 +9,8 @@ pub data Harm { account: Account, gets: Int, owed: Int }
 pub data Explanation { mistake: Mistake, evidence: List<Text>, premise: Text, harms: List<Harm> }
 
 pub fn unsafe_step(database: Database, step: Step, skips: [Lsn] = []) -> Explanation {
+  claim mistakes.faults(database, step, skips).first()?.mistake == result.mistake
+
   fault = mistakes.faults(database, step, skips).first() else panic("an unsafe step has a fault")
   var evidence = evidence_for(database, step, fault, skips)
   if step != :done or fault.mistake != :trusted_torn_page {

@@ -5,6 +5,7 @@ import printf
 import unicode
 import ./choice { Choice }
 import ./mistakes { Mistake }
+import ./safety
 import ./session { Session }
 import ./traps { Trap }
 import ./tutor
@@ -50,10 +51,21 @@ fn solution(chosen: Choice) -> Text {
 }
 
 fn play(chosen: Choice) -> u8 {
+  claim if succeeds {
+    result == if last Session.is_clean_pass returned true { 0 } else { 1 }
+  }
+
+  // No student passes with a step that the judge refused, or without one that it took for `done`.
+  claim if succeeds and result == 0 { safety.try_step never returned false }
+  claim if succeeds and result == 0 { safety.try_step(step: :done) returned true }
+
   var session = Session(chosen), input = io.stdin()
   is_typed = Terminal.is_terminal(:input)
   io.write_stdout(session.opening())
   while session.status == :playing {
+    invariant if session.can_still_pass() { safety.try_step never returned false }
+    invariant if session.status == :finished { safety.try_step(step: :done) returned true }
+
     if is_typed { io.write_stdout("\n> ") }
     bytes = input.read_line() else break
     line = bytes.utf8_lossy()
@@ -84,6 +96,9 @@ fn run(command: Command) -> u8 {
 }
 
 fn main() -> u8 {
+  claim every play returned code { result == code }
+  claim if play failed _ { result == 3 }
+
   command = cli.read<Command>("recover") catch e { return cli.report(e) }
   run(command) catch e { io.report(io_failed, "recover: {e}") }
 }

@@ -1,5 +1,6 @@
 // These tests run the real main on a simulated machine.
 import server/scenarios { becomes_true, run_command, start_command }
+import ./recovery
 
 fn with_tool(scene: fn()) { scenarios.run(main, autostart: false, scene) }
 
@@ -78,6 +79,73 @@ test "play accepts what solve prints" with scenarios {
     for chosen in ["perfect-storm 3", "interrupted-rollback 7 --keep double-undo"] {
       result = run_command("play {chosen}", input: run_command("solve {chosen}").stdout)
       expect result.exit_code == 0 and result.stdout.contains("Recovered.")
+    }
+  })
+}
+
+type Typed = step(recovery.Step) | hint | shrink | nonsense
+
+// The worked solution, with some other lines among its steps, and perhaps without its last few.
+fn answers(chosen: Choice, extras: [(u8, Typed)], left_out: Size) -> Text {
+  var lines = tutor.worked_solution(chosen.crashed_disk()).map(advice => "{advice.step}")
+  lines.truncate(max(lines.size - left_out, 0))
+  for (at, typed) in extras {
+    lines.insert(at % (lines.size + 1), match typed {
+      :step(:redo(lsn)) => "redo {lsn % 16}"
+      :step(:skip(lsn)) => "skip {lsn % 16}"
+      :step(:undo(lsn)) => "undo {lsn % 16}"
+      :step(:done) => "done"
+      :hint => "hint"
+      :shrink => "shrink"
+      :nonsense => "redo everything"
+    })
+  }
+
+  lines.join("\n")
+}
+
+type Extras = List<(u8, Typed)> where it.size <= 4
+
+test "the exit code and the closing words follow from the replies on the screen" (
+  trap: Trap,
+  seed: u64,
+  extras: Extras,
+  is_cut_short: Bool,
+) with scenarios {
+  set_time_limit(120s)
+  with_tool(() => {
+    chosen = Choice { trap, seed }
+    input = answers(chosen, extras, if is_cut_short { 1 } else { 0 })
+    result = run_command("play {chosen}", input: input)
+
+    var decisions = 0, refusals = List<Text>(), is_finished = false, has_shrunk = false
+    for exchange in result.stdout.split_text("\n> ").list()[1..] {
+      expect not is_finished
+      reply = exchange.lines()[1]
+      if reply.starts_with("Shrunk to") {
+        (decisions, has_shrunk) = (0, true)
+        refusals.clear()
+      }
+
+      is_finished = reply.starts_with("Recovered.")
+      if is_finished or reply.starts_with("Safe.") or reply.starts_with("UNSAFE:") {
+        decisions += 1
+      }
+
+      step = exchange.lines()[0]
+      if reply.strip_prefix("UNSAFE: {step} ") is some(title) {
+        refusals.push("step {decisions}, {step}, which {title}")
+      }
+    }
+
+    expect result.exit_code
+      == if is_finished and refusals.is_empty() and not has_shrunk { 0 } else { 1 }
+    output = result.stdout.words().list().join(" ")
+    expect output.contains("No mistakes") == (is_finished and refusals.is_empty())
+    if refusals.first() is some(first) {
+      progress = if is_finished { "Finished" } else { "Not finished" }
+      count = refusals.size.with_noun("unsafe step", "unsafe steps")
+      expect output.contains("{progress}, with {count}. The first was {first}")
     }
   })
 }

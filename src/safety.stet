@@ -50,6 +50,8 @@ pub fn try_step(edit database: Database, edit skips: List<Lsn>, step: Step) -> B
   // No step stamps a page beyond the log.
   claim if has_logged_stamps(old database) { has_logged_stamps(database) }
 
+  claim result == is_safe(old database, step, old skips)
+
   // Skips never change the verdict on another kind of step.
   claim if step is not :skip(_) { result == is_safe(old database, step) }
 

@@ -10,6 +10,7 @@ import ./request
 import ./safety
 import ./textbook
 import ./tutor
+import ./verdicts { Verdict, are_all_safe, end_with_done, is_first_unsafe }
 import ./view
 
 const help_page: Str = embed "help.txt"
@@ -24,6 +25,7 @@ pub type Session {
   database: Database,
   skips: List<Lsn> = [],          // The records whose skips stand.
   marks: Map<Lsn, Text> = Map(),  // Those that are redone or undone.
+  verdicts: ProofOnly<List<Verdict>> = proof_only([]),
   decisions: Int = 0,
   unsafe_decisions: Int = 0,
   first_mistake: FirstMistake? = none,
@@ -47,7 +49,20 @@ pub type Session {
     }
   }
 
+  // All that the closing words report follows from the judge's verdicts.
+  claim @decisions == @verdicts.size
+  claim @unsafe_decisions == @verdicts.count(verdict => not verdict.is_safe)
+  claim (@status == :finished) == end_with_done(@verdicts)
+  claim match @first_mistake {
+    some(first) => is_first_unsafe(@verdicts, first.number, first.step)
+    none => are_all_safe(@verdicts)
+  }
+
 pub fn Session.new(choice: Choice) -> Session {
+  claim result.choice == choice and result.database == choice.crashed_disk()
+  claim result.status == :playing and not result.has_shrunk
+  claim result.verdicts.is_empty() and result.skips.is_empty()
+
   database = choice.crashed_disk()
   proof progress.starts_with_no_dead_end(database)
   Session { choice, database }
@@ -55,8 +70,12 @@ pub fn Session.new(choice: Choice) -> Session {
 
 // The exercise that the sitting began with was finished, with no unsafe step.
 pub fn Session.is_clean_pass(self) -> Bool {
+  claim result == (are_all_safe(@verdicts) and end_with_done(@verdicts) and not @has_shrunk)
+
   @status == :finished and @first_mistake is none and not @has_shrunk
 }
+
+pub spec fn Session.can_still_pass(self) -> Bool { @first_mistake is none and not @has_shrunk }
 
 pub fn Session.opening(self) -> Text {
   "Exercise {@choice}\n"
@@ -69,6 +88,21 @@ pub fn Session.opening(self) -> Text {
 
 pub fn Session.respond(edit self, line: Str) -> Text {
   proved require @status == :playing
+
+  // Each step that's typed is judged once. Nothing else touches the verdicts or the disk, but for a
+  // shrink, which starts again and rules out a pass.
+  claim match request.parse(line) {
+    some(:step(step)) => has_judged(old self, self, step)
+    some(:shrink) =>
+      has_same_work(old self, self) or (@has_shrunk and @verdicts.is_empty() and @skips.is_empty())
+    else => has_same_work(old self, self)
+  }
+
+  claim if @can_still_pass() {
+    (old self).can_still_pass() and safety.try_step never returned false
+  }
+
+  claim if @status == :finished { safety.try_step(step: :done) returned true }
 
   asked = request.parse(line) else return "I don't know that one. Try redo 3, or type help.\n"
   match asked {
@@ -87,6 +121,27 @@ pub fn Session.respond(edit self, line: Str) -> Text {
   }
 
   ""
+}
+
+spec fn has_same_work(before: Session, after: Session) -> Bool {
+  after.choice == before.choice
+    and after.database == before.database
+    and after.skips == before.skips
+    and after.verdicts == before.verdicts
+    and after.first_mistake == before.first_mistake
+    and after.has_shrunk == before.has_shrunk
+}
+
+// The judge's verdict is added to the others, unless the step was a slip of the finger. A refused
+// step changes neither the disk nor the skips.
+spec fn has_judged(before: Session, after: Session, step: Step) -> Bool {
+  if not safety.applies(before.database, step) { return has_same_work(before, after) }
+  if safety.is_safe(before.database, step, before.skips) returns is_safe {
+    after.verdicts == before.verdicts + [Verdict { step, is_safe }]
+      and after.choice == before.choice
+      and after.has_shrunk == before.has_shrunk
+      and (is_safe or (after.database == before.database and after.skips == before.skips))
+  }
 }
 
 pub fn Session.closing(self) -> Text {
@@ -154,6 +209,18 @@ fn Session.no_such_record(self) -> Text {
 
 fn Session.decide(edit self, step: Step) -> Text {
   proved require @status == :playing
+  claim has_judged(old self, self, step)
+
+  // The first mistake is named from the disk that it was made on, and is never replaced.
+  claim if @first_mistake is some(first) {
+    old @first_mistake == first
+      or (old @first_mistake is none
+        and mistakes.faults(old @database, step, old @skips).first()?.mistake == first.mistake)
+  }
+
+  // The reply says so when the step is refused, and when it ends the sitting.
+  claim if @unsafe_decisions > old @unsafe_decisions { result.starts_with("UNSAFE: ") }
+  claim if @status == :finished { result.starts_with("Recovered. ") }
 
   if not safety.applies(@database, step) {
     if step is :redo(lsn) | :undo(lsn) and @has_record(lsn) {
@@ -163,11 +230,12 @@ fn Session.decide(edit self, step: Step) -> Text {
     return @no_such_record()
   }
 
-  @decisions += 1
   before = copy @database
   skips_before = copy @skips
   if not safety.try_step(edit @database, edit @skips, step) { return @refuse(step) }
 
+  @decisions += 1
+  @verdicts = proof_only(@verdicts + [Verdict { step, is_safe: true }])
   match step {
     :redo(lsn) => @mark_redone(lsn)
     :skip(_) => {}
@@ -197,7 +265,11 @@ fn Session.mark_redone(edit self, lsn: Lsn) {
 }
 
 fn Session.refuse(edit self, step: Step) -> Text {
+  proved require @status == :playing
+
   explanation = explain.unsafe_step(@database, step, @skips)
+  @decisions += 1
+  @verdicts = proof_only(@verdicts + [Verdict { step, is_safe: false }])
   @unsafe_decisions += 1
   if @first_mistake is none {
     @first_mistake = FirstMistake { number: @decisions, step, mistake: explanation.mistake }
