@@ -2,7 +2,7 @@
 import ./disk { Account, Database }
 import ./exercise
 import ./history { History }
-import ./mistakes { Mistake }
+import ./mistakes { Mistake, invites }
 import ./shrink
 import ./textbook
 import ./traps { Trap }
@@ -15,6 +15,7 @@ pub fn Choice.crashed_disk(self) -> Database uses nothing {
   claim textbook.has_logged_stamps(result)
   claim every account: Account { textbook.outcome(result, account) is not none }
   claim @has_right_outcome(result)
+  claim @scale == :full or result.log.size < log_size(exercise.generate(@trap, @seed))
 
   exercise.crashed_disk(@history())
 }
@@ -22,13 +23,20 @@ pub fn Choice.crashed_disk(self) -> Database uses nothing {
 // What happened before the crash, which the student never sees.
 pub fn Choice.history(self) -> History uses nothing {
   claim exercise.is_fair(result, @trap)
+  claim @scale == :full or log_size(result) < log_size(exercise.generate(@trap, @seed))
+  claim if @scale is :small(some(mistake))
+      and invites(exercise.crashed_disk(exercise.generate(@trap, @seed)), mistake) {
+    invites(exercise.crashed_disk(result), mistake)
+  }
 
   full = exercise.generate(@trap, @seed)
-  match @scale {
-    :full => full
-    :small(mistake) => shrink.shrink(full, @trap, mistake)
-  }
+  :small(mistake) = @scale else return full
+  small = shrink.shrink(full, @trap, mistake)
+  if log_size(small) >= log_size(full) { panic("every recipe has records to spare") }
+  small
 }
+
+fn log_size(history: History) -> Size { exercise.crashed_disk(history).log.size }
 
 // The disk recovers to each account's opening balance plus its committed changes.
 pub spec fn Choice.has_right_outcome(self, database: Database) -> Bool {

@@ -94,7 +94,7 @@ pub fn Session.respond(edit self, line: Str) -> Text {
   claim match request.parse(line) {
     some(:step(step)) => has_judged(old self, self, step)
     some(:shrink) =>
-      has_same_work(old self, self) or (@has_shrunk and @verdicts.is_empty() and @skips.is_empty())
+      has_same_work(old self, self) or (@has_shrunk and is_shrunk_from(self, old self))
     else => has_same_work(old self, self)
   }
 
@@ -173,8 +173,22 @@ fn invitation(words: Str, choice: Choice) -> Text { "{words}:\n  recover play {c
 
 // A fresh sitting at this exercise's trap and the student's first mistake, if its log is shorter.
 fn Session.smaller(self) -> Session? {
+  claim if result is some(smaller) { is_shrunk_from(smaller, self) }
+
   smaller = Session(Choice { ..@choice, scale: :small(@first_mistake?.mistake) })
   if smaller.database.log.size < @choice.crashed_disk().log.size { smaller } else { none }
+}
+
+// It's a fresh sitting at the same trap and seed, which keeps the first mistake and has a shorter
+// log.
+spec fn is_shrunk_from(smaller: Session, larger: Session) -> Bool {
+  smaller.choice == Choice { ..larger.choice, scale: :small(larger.first_mistake?.mistake) }
+    and smaller.verdicts.is_empty()
+    and smaller.skips.is_empty()
+    and larger.choice.trap.is_in(smaller.database)
+    and if larger.choice.crashed_disk() returns crashed {
+      smaller.database.log.size < crashed.log.size
+    }
 }
 
 fn Session.shrink(edit self) -> Text {
