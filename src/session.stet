@@ -39,8 +39,12 @@ pub type Session {
   // Every page can be made right without redoing a record whose skip stands.
   claim progress.has_no_dead_end(@database, @skips)
 
-  // A finished sitting has whole pages, which hold just what the owners are owed.
-  claim @choice.has_right_outcome(@database)
+  // A sitting's disk starts out able to pay what the owners are owed, and stays so. Once it's
+  // finished, its pages are whole and hold just that.
+  claim every method {
+    if (old @choice).has_right_outcome(old @database) { @choice.has_right_outcome(@database) }
+  }
+
   claim if @status == :finished {
     every account: disk.Account {
       page = @database.pages[account.page]
@@ -60,6 +64,7 @@ pub type Session {
 
 pub fn Session.new(choice: Choice) -> Session {
   claim result.choice == choice and result.database == choice.crashed_disk()
+  claim choice.has_right_outcome(result.database)
   claim result.status == :playing and not result.has_shrunk
   claim result.verdicts.is_empty() and result.skips.is_empty()
 
@@ -86,12 +91,12 @@ pub fn Session.opening(self) -> Text {
     + "Type redo N, skip N or undo N for a record, and then done. New here? Type help.\n"
 }
 
+// A sitting that has ended takes no more lines.
 pub fn Session.respond(edit self, line: Str) -> Text {
-  proved require @status == :playing
-
   // Each step that's typed is judged once. Nothing else touches the verdicts or the disk, but for a
   // shrink, which starts again and rules out a pass.
   claim match request.parse(line) {
+    _ if old @status != :playing => identical(self, old self)
     some(:step(step)) => has_judged(old self, self, step)
     some(:shrink) =>
       has_same_work(old self, self) or (@has_shrunk and is_shrunk_from(self, old self))
@@ -102,8 +107,11 @@ pub fn Session.respond(edit self, line: Str) -> Text {
     (old self).can_still_pass() and safety.try_step never returned false
   }
 
-  claim if @status == :finished { safety.try_step(step: :done) returned true }
+  claim if @status == :finished and old @status == :playing {
+    safety.try_step(step: :done) returned true
+  }
 
+  if @status != :playing { return "" }
   asked = request.parse(line) else return "I don't know that one. Try redo 3, or type help.\n"
   match asked {
     :step(step) => return @decide(step)

@@ -4,6 +4,8 @@ import ./shrink
 import ./traps { Trap }
 
 fn sitting(take database: Database) -> Session {
+  require database.pages.all(page => page.stamp <= database.log.size)
+
   Session { choice: Choice { trap: :buried_change, seed: 1 }, database }
 }
 
@@ -33,6 +35,13 @@ test "the first mistake is the one that's pinpointed, and work goes on after it"
   expect session.status == :finished and not session.is_clean_pass()
   expect session.closing()
     .starts_with("Finished, with 2 unsafe steps. The first was step 2, skip 2,")
+}
+
+test "a sitting that has ended stays as it was" {
+  var session = sitting(samples.torn_commit())
+  for line in ["undo 1", "done"] { _ = session.respond(line) }
+  for line in ["redo 1", "shrink", "quit"] { expect session.respond(line) == "" }
+  expect session.is_clean_pass()
 }
 
 test "a slip of the finger isn't a mistake" {
