@@ -3,8 +3,8 @@
 // calls nothing of the program's, so keep it that way.
 import crc
 
-data Row { kind: u8, transaction: Int, page: Int, slot: Int, numbers: List<Int> }
-data Sheet { stamp: Int, balances: List<Int>, is_whole: Bool }
+pub data Row { kind: u8, transaction: Int, page: Int, slot: Int, numbers: List<Int> }
+pub data Sheet { stamp: Int, balances: List<Int>, is_whole: Bool }
 pub data Model { pages: List<Sheet>, log: List<Row>, owed: List<Int> }
 
 fn number_at(bytes: [u8], at: Int) -> Int {

@@ -1,0 +1,229 @@
+// A fact-checker. It lists what could truly be said of a record, from the model's reading of the
+// disk's bytes, and an explanation may say nothing else. explain.tests checks the balances.
+import random
+import ./choice { Choice, Scale }
+import ./disk { Database }
+import ./explain
+import ./mistakes { Mistake }
+import ./model { Model, Row }
+import ./recovery { Step }
+import ./safety
+import ./traps { Trap }
+
+const owners: List<Text> = [
+  "Ana", "Beto", "Camila", "Diego", "Elena", "Felipe", "Gloria", "Hugo", "Irene",
+]
+
+// What the bytes say about one record that has a page. The lists hold records' numbers.
+data Facts {
+  lsn: Int,
+  row: Row,
+  page: Text,
+  stamp: Int,
+  is_torn: Bool,
+  commits: List<Int>,
+  aborts: List<Int>,
+  torn_commits: List<Int>,
+  compensations: List<Int>,
+  images: List<Int>,
+  lacking: List<Int>,
+  log_size: Int,
+}
+
+fn numbers_where(plain: Model, matches: fn(Row) -> Bool) -> List<Int> {
+  List.filled_by(plain.log.size, index => index + 1).filter(lsn => matches(plain.log[lsn - 1]))
+}
+
+fn Facts.new(plain: Model, lsn: Int) -> Facts {
+  row = plain.log[lsn - 1]
+  stamp = plain.pages[row.page].stamp
+  Facts {
+    lsn,
+    row,
+    page: "{Char(u8(65 + row.page))}",
+    stamp,
+    is_torn: not plain.pages[row.page].is_whole,
+    commits: numbers_where(
+      plain,
+      other => other.kind == 'C' and other.transaction == row.transaction,
+    ),
+    aborts: numbers_where(
+      plain,
+      other => other.kind == 'A' and other.transaction == row.transaction,
+    ),
+    torn_commits: numbers_where(
+      plain,
+      other => other.kind == '?' and other.transaction == row.transaction,
+    ),
+    compensations: numbers_where(plain, other => other.kind == 'R' and other.numbers[1] == lsn),
+    images: numbers_where(plain, other => other.kind == 'I' and other.page == row.page),
+    lacking: numbers_where(plain, other => other.kind is 'U' | 'R' and other.page == row.page)
+      .filter(other => other > stamp),
+    log_size: plain.log.size,
+  }
+}
+
+fn Facts.is_committed(self) -> Bool { @row.kind == 'U' and not @commits.is_empty() }
+
+fn Facts.is_loose(self) -> Bool {
+  @row.kind == 'U' and @commits.is_empty() and @compensations.is_empty()
+}
+
+fn Facts.is_on_page(self) -> Bool { not @is_torn and @lsn <= @stamp }
+
+fn Facts.new_stamp(self, step: Step) -> Int {
+  if step is :undo(_) { @log_size + 1 } else { @lsn }
+}
+
+fn Facts.jumped(self, step: Step) -> List<Int> {
+  @lacking.filter(other => other < @new_stamp(step))
+}
+
+fn Facts.bears_out(self, step: Step, mistake: Mistake) -> Bool {
+  is_left = step is :skip(_) | :done and not @is_on_page()
+  is_kept = step == :done and @is_loose() and @is_on_page()
+  match mistake {
+    :lost_write => is_left and @is_committed()
+    :lost_compensation => is_left and @row.kind == 'R'
+    :skipped_history => is_left and @row.kind == 'U' and not @is_committed()
+    :double_redo => step is :redo(_) and @is_on_page()
+    :jumped_stamp => step is :redo(_) | :undo(_) and not @is_torn and not @jumped(step).is_empty()
+    :undid_committed => step is :undo(_) and @is_committed()
+    :undid_missing => step is :undo(_) and not @is_torn and not @is_on_page()
+    :double_undo => step is :undo(_) and not @compensations.is_empty()
+    :undid_compensation => step is :undo(_) and @row.kind == 'R'
+    :left_uncommitted => is_kept and @aborts.is_empty() and @torn_commits.is_empty()
+    :unfinished_rollback => is_kept and not @aborts.is_empty()
+    :trusted_torn_commit => is_kept and not @torn_commits.is_empty()
+    :trusted_torn_page => @is_torn
+    :skipped_all => false  // No skips stand here. skips.tests has those.
+  }
+}
+
+fn Facts.about_the_record(self) -> List<Text> {
+  if @row.kind == 'I' { return ["Record {@lsn} is an image of page {@page}."] }
+
+  who = "T{@row.transaction}"
+  kind: Text = if @row.kind == 'U' { "update" } else { "compensation for record {@row.numbers[1]}" }
+  amount = "{if @row.numbers[0] > 0 { "+" } else { "" }}{@row.numbers[0]}"
+  var truths: List<Text> = [
+    "Record {@lsn} is {who}'s {kind}: {owners[3 * @row.page + @row.slot]} {amount}, on page {@page}.",
+  ]
+  truths.append(@commits.map(at => "{who} committed in record {at}."))
+  truths.append(
+    @aborts.map(at => "{who} aborted in record {at}, but an abort only starts a rollback.")
+  )
+  truths.append(@compensations.map(at => "Record {at} is already its compensation."))
+  if @commits.is_empty() {
+    truths.push("{who} has no commit record.")
+    truths.append(
+      @torn_commits.map(
+        at => "Record {at} looks like {who}'s commit, but its checksum is bad, so {who} never committed."
+      )
+    )
+  }
+
+  if @is_loose() {
+    truths.push("No compensation names record {@lsn}, so it still has to be undone.")
+  }
+
+  truths
+}
+
+fn Facts.about_a_torn_page(self) -> List<Text> {
+  image = @images.last() else panic("a torn page has an image")
+  [
+    "Page {@page}'s checksum is bad, so it's part old and part new, and its stamp of {@stamp} proves nothing.",
+    "Redo its image, record {image}, and then the changes to page {@page} after that.",
+    if image > @lsn {
+      "Page {@page} has a later image, in record {image}."
+    } else {
+      "Page {@page} is torn, and no image of it comes after record {@lsn}."
+    },
+  ]
+}
+
+fn Facts.about_a_whole_page(self, step: Step) -> List<Text> {
+  stamped = "Page {@page} is stamped {@stamp}, so it"
+  jumped = @jumped(step).map(other => "{other}")
+  var truths: List<Text> = [
+    "{stamped} {if @is_on_page() { "holds" } else { "doesn't hold" }} record {@lsn}.",
+    "{stamped} still lacks {if jumped.size == 1 { "record" } else { "records" }} {jumped.join(", ")}.",
+    "This step would stamp it {@new_stamp(step)}, which says that it has every change up to there.",
+  ]
+  if @row.kind == 'I' {
+    truths.push("Page {@page} is whole, so it can do without this image.")
+  }
+
+  truths
+}
+
+// A sentence with no number and no page in it is general advice.
+fn is_true(plain: Model, lsn: Int, step: Step, sentence: Str) -> Bool {
+  if not sentence.starts_with("Page ") and not sentence.bytes.any(byte => byte.is_digit()) {
+    return true
+  }
+
+  facts = Facts(plain, lsn)
+  if sentence == "Page {facts.page} can still reach the right balances without record {lsn}." {
+    return model.can_skip(plain, lsn)
+  }
+
+  if sentence
+      == "That page still needs a later redo or an undo, whose stamp would say that it holds record {lsn}." {
+    return numbers_where(plain, row => row.kind is 'U' | 'R' and row.page == facts.row.page)
+      .any(other => {
+        other != lsn and (other > lsn or Facts(plain, other).is_loose())
+      })
+  }
+
+  page = if facts.is_torn { facts.about_a_torn_page() } else { facts.about_a_whole_page(step) }
+  (facts.about_the_record() + page).any(truth => truth == sentence)
+}
+
+// The explanation of `done` may be about any record, but all of it has to be about the same one.
+fn check_refusal(database: Database, plain: Model, step: Step) {
+  explanation = explain.unsafe_step(database, step)
+  records = match step {
+    :redo(lsn) | :skip(lsn) | :undo(lsn) => List.filled(1, Int(lsn))
+    :done => numbers_where(plain, row => row.kind is 'U' | 'R' | 'I')
+  }
+
+  borne_out = records.filter(lsn => Facts(plain, lsn).bears_out(step, explanation.mistake))
+  expect not borne_out.is_empty()
+  untrue = borne_out.map(
+    lsn => explanation.evidence.filter(sentence => not is_true(plain, lsn, step, sentence))
+  )
+  expect untrue.min_by(sentences => sentences.size) == List<Text>()
+}
+
+test "each mistake's name, and all that's said of it or of a safe skip, is true of the bytes" (
+  seed: u64,
+  scale: Scale,
+) {
+  set_time_limit(120s)
+  choice = Choice { trap: each(Trap.all), seed, scale }
+  history = choice.history()
+  owed = disk.accounts().map(account => history.committed_balance(account))
+  var database = choice.crashed_disk(), rng = random.new(seed)
+  for _ in 0..6 {
+    plain = model.read(database.encode(), owed)
+    var steps: List<Step> = [:done], moves = List<Step>()
+    for lsn in numbers_where(plain, row => row.kind is 'U' | 'R' | 'I') {
+      steps.extend([:redo(lsn), :skip(lsn), :undo(lsn)])
+    }
+
+    for step in steps.filter(step => safety.applies(database, step)) {
+      if not safety.is_safe(database, step) {
+        check_refusal(database, plain, step)
+      } else if step is :skip(lsn) {
+        reason = explain.why_skip(database, lsn)
+        expect is_true(plain, lsn, step, reason)
+      } else if step != :done {
+        moves.push(step)
+      }
+    }
+
+    recovery.apply(edit database, rng.choice(moves) else break)
+  }
+}
