@@ -32,6 +32,10 @@ pub fn is_fair(history: History, trap: Trap) -> Bool {
 // Draws histories until one suits the trap.
 pub fn generate(trap: Trap, seed: u64) -> History uses nothing {
   claim is_fair(result, trap)
+  claim Trap.lost_write.is_in(crashed_disk(result))
+  claim every other: Trap {
+    Int(other) <= Int(trap) or not other.is_in(crashed_disk(result))
+  }
 
   var rng = random.stream(seed, Int(trap))
   loop {
