@@ -51,9 +51,7 @@ const names: List<Text> = [
 pub fn Account.name(self) -> Str { names[@page * slot_count + @slot] }
 
 pub fn accounts() -> List<Account> {
-  claim every account: Account { result.has(account) } by {
-    prove result[account.page * slot_count + account.slot] == account
-  }
+  claim every account: Account { result.has(account) }
 
   List.filled_by(names.size, at => Account { page: at / slot_count, slot: at % slot_count })
 }

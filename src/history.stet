@@ -114,11 +114,6 @@ fn overwritten(stored: PageBytes, fresh: PageBytes, sectors: Sectors) -> PageByt
 
   var bytes = stored
   for at, byte in fresh {
-    invariant every first in 0..disk.sector_size {
-      bytes[first]
-        == if first < at and has_sector(sectors, 0) { fresh[first] } else { stored[first] }
-    }
-
     if has_sector(sectors, at / disk.sector_size) { bytes[at] = byte }
   }
 

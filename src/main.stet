@@ -63,6 +63,7 @@ fn play(chosen: Choice) -> u8 {
   is_typed = Terminal.is_terminal(:input)
   io.write_stdout(session.opening())
   while session.status == :playing {
+    // The sitting remembers what the judge said, so it can speak for the judge at the end.
     invariant if session.can_still_pass() { safety.try_step never returned false }
     invariant if session.status == :finished { safety.try_step(step: :done) returned true }
 

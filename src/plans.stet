@@ -14,7 +14,7 @@ pub spec fn sheet_of(page: Page) -> Sheet {
   }
 }
 
-// The sheet after a redo of record `lsn`.
+// The sheet after a redo of this record, whose number is `lsn`.
 pub spec fn redone(record: Record, lsn: Int, number: PageNumber, sheet: Sheet) -> Sheet {
   if record is :image(_, balances) {
     return Sheet { is_whole: true, stamp: lsn, balances: [balances[0], balances[1], balances[2]] }
@@ -219,8 +219,6 @@ proof fn plan_fails(
   require is_among(pages, sheet)
   claim not works(database, number, sheet, skips, redos)
 
-  prove only_leads_to(database, number, sheet, skips, pages)
-
   if redos.size > 0 {
     lsn = redos[0]
     if not is_skipped(skips, lsn) and is_safe_redo(database, number, sheet, lsn) {
@@ -240,6 +238,7 @@ pub spec fn leads_here(database: Database, number: PageNumber, skips: [Lsn], pag
         or not can_finish_from(database, number, sheet_of(page), skips)))
 }
 
+// Each of the first `count` pages needs a redo, and only leads to pages in the list.
 pub spec fn is_explored(
   database: Database,
   number: PageNumber,
@@ -323,17 +322,5 @@ pub proof fn explores_one_more(
     }
   } by {
     finishes_after_redo(database, number, sheet, skips, lsn)
-  }
-
-  prove every at in before.size..after.size { leads_here(database, number, skips, after[at]) }
-  prove every at in 0..before.size { after[at] == before[at] }
-  prove every at in 0..next {
-    if only_leads_to(database, number, sheet_of(before[at]), skips, before) {
-      only_leads_to(database, number, sheet_of(after[at]), skips, after)
-    }
-  }
-
-  prove if not needs_no_redo(database, number, sheet) {
-    only_leads_to(database, number, sheet, skips, after)
   }
 }

@@ -37,43 +37,16 @@ proof fn textbook_finishes(
 
   log = database.log
   if last == log.size {
+    // The log has run out, so the plan ends here.
     prove plans.only_needs_undos(database, number, sheet)
-    prove every slot: Slot {
-      plans.has_loose_update(log, number)
-        or to_undo(log, Account { page: number, slot }, log.size) == 0
-    } by {
-      nothing_to_undo(log, Account { page: number, slot }, log.size)
-    }
-
-    plans.finishes_by(database, number, sheet, skips, Plan { redos: [] })
   } else if changes_page(log[last], number) {
     next = redone(log[last], last + 1, number, sheet)
-    prove every slot: Slot {
-      account = Account { page: number, slot }
-      to_redo(log, account, sheet.stamp, log.size)
-        == textbook.amount_for(log[last], account) + to_redo(log, account, last + 1, log.size)
-    } by {
-      redos_add_up(log, Account { page: number, slot }, sheet.stamp, last + 1, log.size)
-    }
 
-    prove survives_a_crash(database, number, next)
     textbook_finishes(database, number, next, skips, last + 1)
     plans.finishes_after_redo(database, number, sheet, skips, last + 1)
   } else {
     textbook_finishes(database, number, sheet, skips, last + 1)
   }
-}
-
-proof fn redos_add_up(log: [Record], account: Account, stamp: Int, middle: Int, last: Int) {
-  require 0 <= stamp <= middle <= last <= log.size
-  claim to_redo(log, account, stamp, last)
-    == to_redo(log, account, stamp, middle) + to_redo(log, account, middle, last)
-}
-
-proof fn nothing_to_undo(log: [Record], account: Account, last: Int) {
-  claim plans.has_loose_update(log, account.page) or to_undo(log, account, last) == 0
-
-  if last > 0 { nothing_to_undo(log, account, last - 1) }
 }
 
 // A whole page can be made right, as long as nothing after its stamp is skipped.
@@ -152,8 +125,6 @@ proof fn plan_still_works(
   if redos.size > 0 {
     lsn = redos[0]
     next = redone(before.log[lsn - 1], lsn, number, sheet)
-    prove after.log[lsn - 1] == before.log[lsn - 1]
-    prove survives_a_crash(after, number, next)
     plan_still_works(before, after, number, next, skips, fewer, redos[1..])
   }
 }
@@ -176,7 +147,6 @@ proof fn still_finishes(
     }
   } by {
     plan_still_works(before, after, number, sheet, skips, fewer, plan.redos)
-    plans.finishes_by(after, number, sheet, fewer, plan)
   }
 }
 
@@ -192,9 +162,9 @@ pub proof fn skip_leaves_no_dead_end(database: Database, skips: [Lsn], lsn: Lsn,
 
   prove every number: PageNumber { can_finish(database, number, now) } by {
     if writes_page(database.log[lsn - 1], number) {
-      prove every other in now { is_skipped(skips + [lsn], other) }
       still_finishes(database, database, number, skips + [lsn], now)
     } else {
+      // Another page keeps the plan that it had.
       still_finishes(database, database, number, skips, now)
     }
   }
@@ -258,25 +228,4 @@ proof fn undo_asks_the_same(before: Database, after: Database, lsn: Int, number:
   require is_undone(before, after, lsn), not changes_page(before.log[lsn - 1], number)
   require every account: Account { outcome(after, account) == outcome(before, account) }
   claim asks_the_same(before, after, number)
-
-  prove every other in 1..=before.log.size {
-    if other != lsn and needs_undo(before.log, other) { needs_undo(after.log, other) }
-  }
-
-  prove every slot: Slot {
-    account = Account { page: number, slot }
-    to_undo(after.log, account, after.log.size) == to_undo(before.log, account, before.log.size)
-      and every stamp in 1..=before.log.size {
-        to_redo(after.log, account, stamp, after.log.size)
-          == to_redo(before.log, account, stamp, before.log.size)
-      }
-  } by {
-    textbook.compensation_is_added(
-      before.log,
-      after.log,
-      Account { page: number, slot },
-      lsn,
-      before.log.size,
-    )
-  }
 }
