@@ -44,25 +44,42 @@ Skips add up. One is refused if its page can't be made right without redoing tha
 `play` exits with 0 if the exercise that it began with was finished with no unsafe step, and otherwise with 1, so a teacher can pipe in a student's answers. A wrong command line gives 2, and input or output that fails gives 3. The top of src/disk.stet has the disk's layout.
 
 ## How sure is it?
-**Proved,** of the judge, for any disk with no page stamped beyond its log, and for calls that return:
-- Redoing a whole page's next change is always accepted, whatever has been done to the other pages.
-- Once a whole page has all its changes, its uncommitted updates can be undone in any order.
+**Proved,** of the judge:
+- A redo is accepted exactly when the page that it leaves would still recover to the same balances. So redoing a whole page's next change is always accepted, whatever has been done to the other pages.
+- An uncommitted update that has no compensation can be undone exactly when its page needs nothing but undos. Those may come in any order.
 - Undoing a committed change, a compensation or a change that's already been undone is always refused, if its amount isn't zero and its page can be recovered.
-- A refused step changes nothing, on the disk or among the skips that stand.
+- A skip is accepted exactly when its page can be made right without redoing that record or one whose skip stands.
+- `done` is accepted exactly when every page is whole and holds the balances that the textbook's formula gives.
+- A refused step changes nothing, on the disk or among the skips that stand. An accepted one writes only to its own page, and for an undo, one compensation to the log.
 - An accepted skip stands until its record is redone. Only the redo of an earlier record of its page can end it sooner.
 - Skips never change the verdict on a redo, an undo or `done`.
-- `done` is accepted exactly when every page is whole and holds the balances that the textbook's formula gives (src/textbook.stet).
-- A whole page or record reads back from its bytes as it was written.
+
+**Proved,** of every sitting:
+- No page is ever stamped beyond its log, which the claims on undos and skips rely on.
+- Every page can be made right without redoing a record whose skip stands: at the start, and after each skip, redo and undo.
+- It's finished only when every page is whole, and every account holds its opening balance plus its committed changes. This and the one before rest on the check of each exercise, below.
+- Each step that's typed gets the judge's verdict once, and a refusal's reply begins with `UNSAFE:`. The count of unsafe steps and the first mistake follow from those verdicts, since the last `shrink` if there was one.
+- Unless input or output fails, `play` exits with 0 exactly when every verdict was safe, the last was on `done`, and the exercise wasn't shrunk. Otherwise it exits with 1.
+- `shrink` either changes nothing, or starts again with the same trap and a shorter log than the current exercise began with.
+
+It's also proved that a whole page or record reads back from its bytes as it was written.
+
+**Where the proofs stop:**
+- They cover calls that return. That nothing panics, overflows or runs forever is only tested.
+- "Recover" means the formula in src/textbook.stet. "Can be made right" means safe redos and then undos, as src/plans.stet defines it. That these are the right definitions, and that no other order does better, is tested against the model below.
+- They begin after a line is parsed. Parsing, and all that's printed but the first word of a refusal or a finish, are only tested.
 
 **Checked on every call,** with a proof that the check can't be bypassed:
 - An accepted step leaves unchanged what the disk would recover to.
-- A new skip is accepted only if a search finds a way to make its page right without any skip that stands. The search is only tested.
-- Each exercise, full or shrunken, has its trap, and its bytes alone recover to the opening balances plus the committed changes. A shrunken one keeps room for the student's mistake if the full one had it. The definitions of the traps and mistakes are only tested.
+- Each exercise, full or shrunken, has its trap, and its bytes alone recover to the opening balances plus the committed changes. A full one has a change to redo, and no later trap.
+- A shrunken exercise has a shorter log than the full one, and keeps room for the student's mistake if the full one had it. If it weren't shorter, the program would panic. That it always has a record to spare is only tested.
+- The definitions that those checks use, of the traps, the mistakes and the committed balances, are only tested.
 
 **Only tested:**
-- All other verdicts, including every skip, match those of a separate, slow model that reads the raw bytes and searches every safe order.
-- In random sittings, that model can make every page right without the skips that stand, after every step. It also agrees on which skips are blamed, reopened and marked.
+- Every verdict matches that of a separate, slow model that reads the raw bytes and searches every safe order. In random sittings, it also agrees on which skips stand, and which are blamed, reopened and marked.
 - A simulated student who reads only the screen solves the exercises, and students with a blind spot are caught by the matching trap, full or shrunken.
-- Explanations cite the right records, and the balances that they foretell come true.
-- Hints and worked solutions reach the end. Shrinking shortens the log, though not always to the shortest possible.
-- Seeds give the same bytes as before. The compiler also checks that making an exercise reads no clock, file or outside randomness.
+- A mistake's name, and the records and stamps that explain a refusal or a safe skip, are true of the bytes. The balances that are foretold come true, even for a skipped image or an undo that's cut short.
+- The closing words agree with the replies on the screen.
+- No exercise has a change of zero, or starts with a lucky way to mend a torn page.
+- Hints and worked solutions reach the end. Shrinking doesn't always reach the shortest possible log.
+- Seeds give the same bytes as before, for 200 seeds of each trap. The compiler also checks that making an exercise reads no clock, file or outside randomness.
