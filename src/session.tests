@@ -203,3 +203,9 @@ test "the bytes on show follow the student's steps" {
   _ = session.respond("redo 1")
   expect session.respond("bytes a").contains("41 6e 61 20 20 20 02 1c  Ana 540")
 }
+
+test "a shrunken exercise that lacks no change doesn't say that it lacks some" {
+  var session = Session(Choice { trap: :already_written, seed: 7, scale: :small(none) })
+  expect session.respond("done").starts_with("Recovered.")
+  expect not session.opening().contains("didn't")
+}
