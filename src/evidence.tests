@@ -8,6 +8,7 @@ import ./mistakes { Mistake }
 import ./model { Model, Row }
 import ./recovery { Step }
 import ./safety
+import ./session { Session }
 import ./traps { Trap }
 
 const owners: List<Text> = [
@@ -226,4 +227,49 @@ test "each mistake's name, and all that's said of it or of a safe skip, is true 
 
     recovery.apply(edit database, rng.choice(moves) else break)
   }
+}
+
+// What could truly be announced as this disk's trap.
+fn true_traps(plain: Model) -> List<Text> {
+  changes = numbers_where(plain, row => row.kind is 'U' | 'R').map(lsn => Facts(plain, lsn))
+  missing = changes.filter(change => not change.is_torn and not change.is_on_page())
+  written = changes.filter(change => change.is_on_page())
+  loose = changes.filter(change => change.is_loose())
+
+  is_buried = missing.any(change => {
+    change.is_loose() and missing.any(later => later.is_committed() and later.lsn > change.lsn)
+  })
+
+  has_torn_commit = loose.any(change => not change.torn_commits.is_empty())
+  has_open_rollback = loose.any(change => not change.aborts.is_empty())
+  has_torn_page = plain.pages.any(page => not page.is_whole)
+  announcements: List<(Text, Bool)> = [
+    ("a committed change never reached its page", missing.any(change => change.is_committed())),
+    (
+      "some changes reached their pages, and some didn't",
+      not written.is_empty() and not missing.is_empty(),
+    ),
+    ("a page holds a change that never committed", written.any(change => change.is_loose())),
+    ("an uncommitted change is missing, and a committed one follows it", is_buried),
+    ("the crash cut a commit record short", has_torn_commit),
+    ("the crash came in the middle of a rollback", has_open_rollback),
+    ("the crash came in the middle of writing a page", has_torn_page),
+    (
+      "a torn page, a torn commit and an interrupted rollback at once",
+      has_torn_page and has_torn_commit and has_open_rollback,
+    ),
+  ]
+
+  announcements.filter(((_, holds)) => holds).map(((words, _)) => words)
+}
+
+test "the trap that an exercise announces is true of its bytes, full or shrunken" (
+  seed: u64,
+  scale: Scale,
+) {
+  set_time_limit(120s)
+  choice = Choice { trap: each(Trap.all), seed, scale }
+  opening = Session(choice).opening().words().list().join(" ")
+  plain = model.read(choice.crashed_disk().encode(), [])
+  expect true_traps(plain).any(words => opening.contains("The trap: {words}."))
 }
