@@ -246,8 +246,8 @@ fn true_traps(plain: Model) -> List<Text> {
   announcements: List<(Text, Bool)> = [
     ("a committed change never reached its page", missing.any(change => change.is_committed())),
     (
-      "some changes reached their pages, and some didn't",
-      not written.is_empty() and not missing.is_empty(),
+      "a committed change has already reached its page",
+      written.any(change => change.is_committed()),
     ),
     ("a page holds a change that never committed", written.any(change => change.is_loose())),
     ("an uncommitted change is missing, and a committed one follows it", is_buried),

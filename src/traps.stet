@@ -5,9 +5,10 @@ import ./recovery
 import ./safety
 import ./workload { Recipe }
 
+// A summary is shown over the shrunken disk too, so it says no more than `is_in` asks for.
 pub table Trap         | summary: Str {
   lost_write           | "a committed change never reached its page"
-  already_written      | "some changes reached their pages, and some didn't"
+  already_written      | "a committed change has already reached its page"
   uncommitted          | "a page holds a change that never committed"
   buried_change        | "an uncommitted change is missing, and a committed one follows it"
   torn_commit          | "the crash cut a commit record short"
