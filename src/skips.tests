@@ -110,6 +110,27 @@ test "a skip that a redo leaves standing stays on the screen" {
   ]
 }
 
+test "done doesn't insist on the redo of a record that was safe to skip" {
+  var sitting = after(:torn_page, 7, ["skip 5", "redo 11", "redo 12", "undo 6", "undo 2"])
+  reply = sitting.respond("done")
+  expect reply.starts_with("UNSAFE: done loses a committed change.\n  - Record 5 ")
+  expect not reply.contains("has to be redone")
+
+  accept(edit sitting, ["redo 7"])
+  expect sitting.respond("done").starts_with("Recovered.")
+}
+
+test "done doesn't say that only a compensation will do, where an image would" {
+  var sitting = Session(Choice { trap: :perfect_storm, seed: 685271, scale: :small(none) })
+  accept(edit sitting, ["undo 1", "redo 7", "redo 2", "skip 6"])
+  reply = sitting.respond("done")
+  expect reply.starts_with("UNSAFE: done loses part of a rollback.\n  - Record 6 ")
+  expect not reply.contains("Nothing else will")
+
+  accept(edit sitting, ["redo 7", "redo 9", "undo 8"])
+  expect sitting.respond("done").starts_with("Recovered.")
+}
+
 test "the help page says that skips add up, and that a redo takes one back" {
   var sitting = after(:torn_page, 7, [])
   page = sitting.respond("help").words().list().join(" ")
