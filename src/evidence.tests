@@ -135,6 +135,7 @@ fn Facts.about_a_torn_page(self) -> List<Text> {
   image = @images.last() else panic("a torn page has an image")
   [
     "Page {@page}'s checksum is bad, so it's part old and part new, and its stamp of {@stamp} proves nothing.",
+    "Writing to it would give it a fresh checksum, and hide the damage.",
     "Redo its image, record {image}, and then the changes to page {@page} after that.",
     if image > @lsn {
       "Page {@page} has a later image, in record {image}."
@@ -159,11 +160,26 @@ fn Facts.about_a_whole_page(self, step: Step) -> List<Text> {
   truths
 }
 
-// A sentence with no number and no page in it is general advice.
+// These say nothing of the disk at hand.
+const general_advice: List<Text> = [
+  "Redo only what comes after a page's stamp.",
+  "Redo a page's changes in order, and before you undo anything on it.",
+  "A committed change has to stay.",
+  "Only a change that's on its page can be taken off it.",
+  "Never undo an update twice. If the page lacks that compensation, redo the compensation.",
+  "A compensation is itself an undo. It may need a redo, but it's never undone.",
+]
+
+// These say that there's no way around the record.
+const demands_for_a_redo: List<Text> = [
+  "A committed change that's missing has to be redone.",
+  "Nothing else will take that update back, so its compensation has to be redone.",
+  "Recovery would then take back a change that was never made. So redo it, committed or not.",
+]
+
 fn is_true(plain: Model, lsn: Int, step: Step, sentence: Str) -> Bool {
-  if not sentence.starts_with("Page ") and not sentence.bytes.any(byte => byte.is_digit()) {
-    return true
-  }
+  if general_advice.any(advice => advice == sentence) { return true }
+  if demands_for_a_redo.any(demand => demand == sentence) { return not model.can_skip(plain, lsn) }
 
   facts = Facts(plain, lsn)
   if sentence == "Page {facts.page} can still reach the right balances without record {lsn}." {
