@@ -186,6 +186,10 @@ fn is_true(plain: Model, lsn: Int, step: Step, sentence: Str) -> Bool {
     return model.can_skip(plain, lsn)
   }
 
+  if sentence == "Redo it, or rebuild page {facts.page} from an image." {
+    return not facts.images.is_empty() and model.can_skip(plain, lsn)
+  }
+
   if sentence
       == "That page still needs a later redo or an undo, whose stamp would say that it holds record {lsn}." {
     return numbers_where(plain, row => row.kind is 'U' | 'R' and row.page == facts.row.page)

@@ -91,11 +91,15 @@ fn evidence_for(database: Database, step: Step, fault: Fault, skips: [Lsn]) -> L
     :lost_write => [
       fate_evidence(database, lsn),
       stamp,
-      "A committed change that's missing has to be redone.",
+      redo_advice(database, lsn, "A committed change that's missing has to be redone."),
     ]
     :lost_compensation => [
       stamp,
-      "Nothing else will take that update back, so its compensation has to be redone.",
+      redo_advice(
+        database,
+        lsn,
+        "Nothing else will take that update back, so its compensation has to be redone.",
+      ),
     ]
     :skipped_history => [
       stamp,
@@ -127,6 +131,12 @@ fn evidence_for(database: Database, step: Step, fault: Fault, skips: [Lsn]) -> L
       ]
     }
   }
+}
+
+// `done` can be refused for a record that's safe to skip, since an image would do in its place.
+fn redo_advice(database: Database, lsn: Lsn, demand: Str) -> Text {
+  if not safety.is_safe(database, :skip(lsn)) { return demand }
+  "Redo it, or rebuild page {page_name(page_of(database, lsn))} from an image."
 }
 
 fn present(lsn: Lsn?) -> Lsn { lsn else panic("the mistake was named after this record") }
