@@ -111,6 +111,9 @@ pub fn Session.respond(edit self, line: Str) -> Text {
     safety.try_step(step: :done) returned true
   }
 
+  claim if @unsafe_decisions > old @unsafe_decisions { result.starts_with("UNSAFE: ") }
+  claim if @status == :finished and old @status == :playing { result.starts_with("Recovered. ") }
+
   if @status != :playing { return "" }
   asked = request.parse(line) else return "I don't know that one. Try redo 3, or type help.\n"
   match asked {
@@ -141,7 +144,7 @@ spec fn has_same_work(before: Session, after: Session) -> Bool {
 }
 
 // The judge's verdict is added to the others, unless the step was a slip of the finger. A refused
-// step changes neither the disk nor the skips.
+// step changes neither the disk nor the skips, and an accepted one leaves them as the judge does.
 spec fn has_judged(before: Session, after: Session, step: Step) -> Bool {
   if not safety.applies(before.database, step) { return has_same_work(before, after) }
   if safety.is_safe(before.database, step, before.skips) returns is_safe {
@@ -149,7 +152,14 @@ spec fn has_judged(before: Session, after: Session, step: Step) -> Bool {
       and after.choice == before.choice
       and after.has_shrunk == before.has_shrunk
       and (is_safe or (after.database == before.database and after.skips == before.skips))
+      and is_as_judge_left_it(before, after, step)
   }
+}
+
+spec fn is_as_judge_left_it(before: Session, after: Session, step: Step) -> Bool {
+  var database = copy before.database, skips = copy before.skips
+  _ = safety.try_step(edit database, edit skips, step)
+  after.database == database and after.skips == skips
 }
 
 pub fn Session.closing(self) -> Text {
