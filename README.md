@@ -10,7 +10,7 @@ A terminal trainer for learning how a database's log works. It crashes a tiny si
     recover play lost-write                     # a new exercise; type help for the rules
     recover play torn-page 7                    # seed 7, which is the same for everyone
     recover play torn-page 7 --small            # the same trap in a few records
-    recover play torn-page 7 --keep double-redo # small, with room for that mistake too
+    recover play torn-page 7 --keep double-redo # small, keeping any room for that mistake
     recover solve torn-page 7                   # a worked solution
     recover solve torn-page 7 | recover play torn-page 7
     recover dump torn-page 7 | od -A x -t x1z   # the disk's raw bytes
@@ -58,7 +58,7 @@ Skips add up. One is refused if its page can't be made right without redoing tha
 - No page is ever stamped beyond its log, which the claims on undos and skips rely on.
 - Every page can be made right without redoing a record whose skip stands: at the start, and after each skip, redo and undo.
 - It's finished only when every page is whole, and every account holds its opening balance plus its committed changes. This and the one before rest on the check of each exercise, below.
-- Each step that's typed gets the judge's verdict once, and a refusal's reply begins with `UNSAFE:`. The count of unsafe steps and the first mistake follow from those verdicts, since the last `shrink` if there was one.
+- Each step gets the judge's verdict once, and the sitting goes on from the disk and the skips that the judge leaves. A refusal's reply begins with `UNSAFE:`. The count of unsafe steps and the first mistake follow from those verdicts, since the last `shrink` if there was one.
 - Unless input or output fails, `play` exits with 0 exactly when every verdict was safe, the last was on `done`, and the exercise wasn't shrunk. Otherwise it exits with 1.
 - `shrink` either changes nothing, or starts again with the same trap and a shorter log than the current exercise began with.
 
@@ -67,7 +67,8 @@ It's also proved that a whole page or record reads back from its bytes as it was
 **Where the proofs stop:**
 - They cover calls that return. That nothing panics, overflows or runs forever is only tested.
 - "Recover" means the formula in src/textbook.stet. "Can be made right" means safe redos and then undos, as src/plans.stet defines it. That these are the right definitions, and that no other order does better, is tested against the model below.
-- They begin after a line is parsed. Parsing, and all that's printed but the first word of a refusal or a finish, are only tested.
+- They begin once a line is taken for a step. Parsing is only tested, and so is telling a step from a slip like `redo 99`, which gets no verdict.
+- Of the replies, they cover just the first word of a refusal or a finish. The other words, and printing them, are only tested.
 
 **Checked on every call,** with a proof that the check can't be bypassed:
 - An accepted step leaves unchanged what the disk would recover to.
@@ -78,7 +79,7 @@ It's also proved that a whole page or record reads back from its bytes as it was
 **Only tested:**
 - Every verdict matches that of a separate, slow model that reads the raw bytes and searches every safe order. In random sittings, it also agrees on which skips stand, and which are blamed, reopened and marked.
 - A simulated student who reads only the screen solves the exercises, and students with a blind spot are caught by the matching trap, full or shrunken.
-- A mistake's name, and the records and stamps that explain a refusal or a safe skip, are true of the bytes. The balances that are foretold come true, even for a skipped image or an undo that's cut short.
+- The trap that's announced, a mistake's name, and the records and stamps that explain a refusal or a safe skip, are true of the bytes. A student is told that a record has to be redone only if it can't be skipped. The balances that are foretold come true, even for a skipped image or an undo that's cut short.
 - The closing words agree with the replies on the screen.
 - No exercise has a change of zero, or starts with a lucky way to mend a torn page.
 - Hints and worked solutions reach the end. Shrinking doesn't always reach the shortest possible log.
