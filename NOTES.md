@@ -2,10 +2,8 @@
 
 ## Open questions about the spec
 1. Should `done` be accepted while an uncommitted change that never reached its page has no compensation? Today it is, since the balances are right: in `play uncommitted 2`, try `redo 3`, `redo 7`, `redo 9`, `redo 8`, `undo 1` and `done`. But once that database opened for business, a new write to page B and another crash would take back records 4 and 5, which were never applied. The alternative is to require their redo and undo, as ARIES does.
-2. Should a shrunken `already-written` also have a change to redo? Today it needn't, so it catches a student who redoes everything, but `done` alone solves it. Adding one would change those exercises for seeds that are already handed out.
-3. Should `--keep` say so when the exercise has no room for that mistake? Today `lost-write 7 --keep double-undo` quietly gives the same disk as `--small`. The alternative is a warning or a refusal.
-4. Should `shrink` look harder? It can lose a mistake that was made off the textbook's path (`torn-page 6102`, after `redo 4`, `redo 10` and `undo 5`). It can also say "as small as it gets" when a shorter log exists (`torn-page 550 --small` has 5 records, and `--keep undid-missing` has 4). A wider search would change some seeds' shrunken exercises.
-5. Should piped answers pass if they have lines that weren't judged? Today `undo 1, 2`, the undo of a commit record and anything after an accepted `done` don't affect the exit code. The alternative is to exit with 1 for those when the input isn't a terminal.
+2. Should `--keep` say so when the exercise has no room for that mistake? Today `lost-write 7 --keep double-undo` quietly gives the same disk as `--small`. The alternative is a warning or a refusal.
+3. Should `shrink` look harder? It can lose a mistake that was made off the textbook's path (`torn-page 6102`, after `redo 4`, `redo 10` and `undo 5`). It can also say "as small as it gets" when a shorter log exists (`torn-page 550 --small` has 5 records, and `--keep undid-missing` has 4). A wider search would change some seeds' shrunken exercises.
 
 ## Rules that must always hold
 1. I can solve every exercise from what the screen shows me.
@@ -27,12 +25,13 @@
 - A step that mends a torn page by luck is accepted, with a warning. No exercise starts with such a step on offer.
 - A page write during recovery is all or nothing. Only the first crash tears anything.
 - A torn commit stays in the log, and new compensations go after it, so that record numbers never change meaning.
-- A line that can't be understood, or a step on a record that it can't act on, isn't counted as a mistake.
+- A line that can't be understood, or a step on a record that it can't act on, gets no verdict. A line with no verdict isn't a mistake and doesn't affect the exit code, whether it's typed or piped.
 - Hints ignore skips, so one may advise redoing a record whose skip stands.
 - Hints are counted in the closing line of a clean run, but don't change the exit code.
 - A shrunken exercise keeps the chosen trap always, and the student's mistake too whenever the crashed disk has room for it. It has room if a student who follows the textbook could at some point make that mistake in one step, without repeating a step or acting on a compensation of their own.
 - A disk has room for `skipped-all` if a student who follows the textbook can at some point make it by skipping records that they haven't redone.
 - `shrink` keeps the first mistake of the current exercise, and always starts from the full one. It declines if the result wouldn't be shorter than the current one.
 - A full exercise always has a change to redo, and never has a trap that's later in the list than its own.
+- A shrunken `already-written` needn't have a change to redo. Leaving it alone is the lesson.
 - A seed is any whole number from 0 to 2^64 - 1. One that the program picks is below a million.
 - The trainer speaks English.

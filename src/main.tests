@@ -50,6 +50,17 @@ test "only a finished exercise with no unsafe step exits with 0" with scenarios 
   })
 }
 
+test "a line with no verdict doesn't affect the exit code, piped or typed" with scenarios {
+  with_tool(() => {
+    input = "undo 1, 2\nundo 2\nredo 1\ndone\nredo 1\n"
+    expect run_command("play lost-write 7 --small", input: input).exit_code == 0
+
+    process = start_command("play lost-write 7 --small", has_terminal: true)
+    process.type_text(input)
+    expect process.wait_for_exit(1s) == 0
+  })
+}
+
 test "with no seed, the exercise says how to get it again" with scenarios {
   with_tool(() => {
     first = run_command("play torn-commit").stdout
