@@ -59,7 +59,7 @@ fn Model.is_page_right(self, page: Int) -> Bool {
 pub fn Model.is_right(self) -> Bool { [0, 1, 2].all(page => @is_page_right(page)) }
 
 // Three passes: repair from the earliest image, repeat history, and roll back.
-fn survives_a_crash(take model: Model) -> Bool {
+fn recovered(take model: Model) -> Model {
   log = copy model.log
   for index, row in log {
     if row.kind == 'I' and not model.pages[row.page].is_whole { model.redo(index + 1) }
@@ -78,7 +78,20 @@ fn survives_a_crash(take model: Model) -> Bool {
     }
   }
 
-  model.is_right()
+  model
+}
+
+fn survives_a_crash(take model: Model) -> Bool { recovered(model).is_right() }
+
+// The database opens for business, and a new transaction pays into an account and commits. Its page
+// is written, the power fails again, and recovery runs.
+pub fn after_a_new_write(take model: Model, page: Int, slot: Int, amount: Int) -> Model {
+  transaction = 1 + (model.log.map(row => row.transaction).max() else 0)
+  model.log.push(Row { kind: 'U', transaction, page, slot, numbers: [amount, 0, 0] })
+  model.redo(model.log.size)
+  model.log.push(Row { kind: 'C', transaction, page: -1, slot: 0, numbers: [0, 0, 0] })
+  model.owed[3 * page + slot] += amount
+  recovered(model)
 }
 
 // These return the disk after the step, or none if the step isn't safe or can't be taken.

@@ -15,6 +15,7 @@ import ./view
 
 const help_page: Str = embed "help.txt"
 const line_width = 79
+const by_the_book = "By the book, every uncommitted update is redone if missing, and then undone.\n"
 
 pub type Status = playing | finished | quit
 
@@ -113,6 +114,11 @@ pub fn Session.respond(edit self, line: Str) -> Text {
 
   claim if @unsafe_decisions > old @unsafe_decisions { result.starts_with("UNSAFE: ") }
   claim if @status == :finished and old @status == :playing { result.starts_with("Recovered. ") }
+
+  // Nobody finishes unwarned with a database that a new write and a crash would spoil.
+  claim if @status == :finished and old @status == :playing {
+    textbook.is_settled(@database.log) or result.ends_with(by_the_book)
+  }
 
   if @status != :playing { return "" }
   asked = request.parse(line) else return "I don't know that one. Try redo 3, or type help.\n"
@@ -253,6 +259,9 @@ fn Session.decide(edit self, step: Step) -> Text {
   // The reply says so when the step is refused, and when it ends the sitting.
   claim if @unsafe_decisions > old @unsafe_decisions { result.starts_with("UNSAFE: ") }
   claim if @status == :finished { result.starts_with("Recovered. ") }
+  claim if @status == :finished {
+    textbook.is_settled(@database.log) or result.ends_with(by_the_book)
+  }
 
   if not safety.applies(@database, step) {
     if step is :redo(lsn) | :undo(lsn) and @has_record(lsn) {

@@ -1,5 +1,6 @@
 // The textbook recovery as a formula, and lemmas about it. Claims use these, and nothing here runs.
-import ./disk { Account, Database, Record }
+import ./disk { Account, Change, Database, Record }
+import ./plans
 import ./recovery { Step }
 
 // The record is an update with no commit and no compensation.
@@ -75,6 +76,11 @@ pub spec fn to_undo(log: [Record], account: Account, last: Int) -> Int {
     + if needs_undo(log, last) { amount_for(log[last - 1], account) } else { 0 }
 }
 
+// Undoing all the updates that need it would change no balance.
+pub spec fn is_settled(log: [Record]) -> Bool {
+  every account: Account { to_undo(log, account, log.size) == 0 }
+}
+
 // The number of the page's latest image up to record `last`, or 0 if it has none.
 pub spec fn latest_image(log: [Record], page: Int, last: Int) -> Int {
   claim 0 <= result <= log.size
@@ -124,4 +130,70 @@ pub proof fn compensation_is_added(
       - if lsn <= last and needs_undo(log, lsn) { amount_for(log[lsn - 1], account) } else { 0 }
 
   if last > 0 { compensation_is_added(log, longer, account, lsn, last - 1) }
+}
+
+// A new transaction has made this change and committed, and the change has reached its page.
+spec fn has_new_write(before: Database, after: Database, change: Change) -> Bool {
+  written = Record.update(change)
+  number = change.account.page
+  after.log == before.log + [written, :commit(change.transaction)]
+    and (every record in before.log {
+      not (record is :update(earlier) and earlier.transaction == change.transaction)
+    })
+    and every page: disk.PageNumber {
+      sheet = plans.sheet_of(before.pages[page])
+      plans.sheet_of(after.pages[page])
+        == if page == number {
+          plans.redone(written, before.log.size + 1, page, sheet)
+        } else {
+          sheet
+        }
+    }
+}
+
+// After a finished recovery, a new write and another crash leave each account on the written page
+// short by just the total of its updates that need an undo. So a settled log spoils no balance.
+pub proof fn new_write_and_crash(
+  before: Database,
+  after: Database,
+  change: Change,
+  account: Account,
+) {
+  require has_logged_stamps(before), has_new_write(before, after, change)
+  require plans.is_right(before, account.page, plans.sheet_of(before.pages[account.page]))
+
+  spec owed =
+    before.pages[account.page].balances[account.slot] + amount_for(:update(change), account)
+  claim outcome(after, account) is some(balance)
+    and balance
+      == owed
+        - if account.page == change.account.page {
+          to_undo(before.log, account, before.log.size)
+        } else {
+          0
+        }
+
+  new_write_is_added(before.log, after.log, change, account, before.log.size)
+}
+
+// A new transaction changes nothing about the earlier records.
+proof fn new_write_is_added(
+  log: [Record],
+  longer: [Record],
+  change: Change,
+  account: Account,
+  last: Int,
+) {
+  require longer == log + [:update(change), :commit(change.transaction)], last <= log.size
+  require every record in log {
+    not (record is :update(earlier) and earlier.transaction == change.transaction)
+  }
+
+  claim every stamp: Int {
+    to_redo(longer, account, stamp, last) == to_redo(log, account, stamp, last)
+  }
+
+  claim to_undo(longer, account, last) == to_undo(log, account, last)
+
+  if last > 0 { new_write_is_added(log, longer, change, account, last - 1) }
 }

@@ -1,6 +1,9 @@
 // A student may finish with an uncommitted update that nothing in the log takes back. These tests
 // go by what's typed and what's printed, and nothing else.
-import ./choice { Choice }
+import random { Rng }
+import ./choice { Choice, Scale }
+import ./disk
+import ./model { Model }
 import ./session { Session }
 import ./traps { Trap }
 
@@ -59,4 +62,70 @@ test "a warning gives an account's net amount, and comes only once done is accep
   ]
 
   expect sitting.closing().starts_with("Finished, with 1 unsafe step. The first was step 2, done,")
+}
+
+// A sitting, beside the model's disk.
+data Walk { sitting: Session, plain: Model }
+
+fn Walk.new(choice: Choice) -> Walk {
+  history = choice.history()
+  owed = disk.accounts().map(account => history.committed_balance(account))
+  Walk { sitting: Session(choice), plain: model.read(history.crash(), owed) }
+}
+
+// Takes any redo or undo that the model finds safe, if there is one.
+fn Walk.wander(edit self, edit rng: Rng) {
+  var moves = List<(Text, Model)>()
+  for lsn in 1..=@plain.log.size {
+    if model.safe_redo(@plain, lsn) is some(next) { moves.push(("redo {lsn}", next)) }
+    if model.safe_undo(@plain, lsn) is some(next) { moves.push(("undo {lsn}", next)) }
+  }
+
+  (line, next) = rng.choice(moves) else return
+  expect @sitting.respond(line).starts_with("Safe.")
+  @plain = next
+}
+
+// Makes the new write and crashes the model, and tells what happened if it spoiled a balance.
+fn what_would_happen(plain: Model, page: Int, edit rng: Rng) -> Text? {
+  later = model.after_a_new_write(plain, page, rng.below(3), 1 + rng.below(99))
+  var changes = List<Text>()
+  for at, account in disk.accounts() {
+    gain = later.balance(account.page, account.slot) - later.owed[at]
+    if gain > 0 { changes.push("{account.name()} would gain {gain}") }
+    if gain < 0 { changes.push("{account.name()} would lose {-gain}") }
+  }
+
+  if changes.is_empty() { return none }
+  undone = later.log[plain.log.size..]
+    .filter(row => row.kind == 'R' and row.page == page)
+    .map(row => row.numbers[1])
+    .sorted()
+    .map(lsn => "{lsn}")
+  (noun, pronoun) = if undone.size == 1 { ("record", "it") } else { ("records", "them") }
+  "Warning: nothing in the log takes back {noun} {undone.join(", ")}, which never committed. "
+    + "After a new write to page {Char(u8(65 + page))} and another crash, "
+    + "recovery would undo {pronoun}: {changes.join(", and ")}."
+}
+
+test "wherever a student finishes, they're told just what a new write and a crash would do" (
+  seed: u64,
+  scale: Scale,
+) {
+  set_time_limit(120s)
+  var walk = Walk(Choice { trap: each(Trap.all), seed, scale }), rng = random.new(seed)
+  for _ in 0..25 {
+    if walk.plain.is_right() {
+      var expected = List<Text>(), finisher = copy walk.sitting
+      for page in 0..3 {
+        if what_would_happen(walk.plain, page, edit rng) is some(harm) { expected.push(harm) }
+      }
+
+      if not expected.is_empty() { expected = [""] + expected + [by_the_book] }
+      expect finish(edit finisher).join(" ") == expected.join(" ")
+      expect finisher.is_clean_pass()
+    }
+
+    walk.wander(edit rng)
+  }
 }
