@@ -1,9 +1,8 @@
 # Notes
 
 ## Open questions about the spec
-1. Should `done` be accepted while an uncommitted change that never reached its page has no compensation? Today it is, since the balances are right: in `play uncommitted 2`, try `redo 3`, `redo 7`, `redo 9`, `redo 8`, `undo 1` and `done`. But once that database opened for business, a new write to page B and another crash would take back records 4 and 5, which were never applied. The alternative is to require their redo and undo, as ARIES does.
-2. Should `--keep` say so when the exercise has no room for that mistake? Today `lost-write 7 --keep double-undo` quietly gives the same disk as `--small`. The alternative is a warning or a refusal.
-3. Should `shrink` look harder? It can lose a mistake that was made off the textbook's path (`torn-page 6102`, after `redo 4`, `redo 10` and `undo 5`). It can also say "as small as it gets" when a shorter log exists (`torn-page 550 --small` has 5 records, and `--keep undid-missing` has 4). A wider search would change some seeds' shrunken exercises.
+1. Should `--keep` say so when the exercise has no room for that mistake? Today `lost-write 7 --keep double-undo` quietly gives the same disk as `--small`. The alternative is a warning or a refusal.
+2. Should `shrink` look harder? It can lose a mistake that was made off the textbook's path (`torn-page 6102`, after `redo 4`, `redo 10` and `undo 5`). It can also say "as small as it gets" when a shorter log exists (`torn-page 550 --small` has 5 records, and `--keep undid-missing` has 4). A wider search would change some seeds' shrunken exercises.
 
 ## Rules that must always hold
 1. I can solve every exercise from what the screen shows me.
@@ -13,6 +12,7 @@
 5. What I'm told about a mistake is true of the disk in front of me.
 6. The same seed always gives me the same exercise.
 7. A shrunken exercise is smaller, and still has the trap.
+8. If I finish with no warning, a new write to any page and another crash would spoil no balance. If I'm warned, the gains and losses are just what would happen.
 
 ## Other rules
 - A safe step has to survive a second crash. So one shortcut is refused although its final balances are right: jumping a page's stamp over an uncommitted change that the page never got. A second recovery would undo that change, and take money that was never paid.
@@ -20,7 +20,8 @@
 - An accepted skip stands until its record is redone or the skip is reopened. A refused one doesn't stand. `show` marks it all that time, unless the record is marked redone or undone.
 - A skip that's unsafe by itself is explained as if it were the only one. Any other unsafe skip is `skipped-all`. Its explanation lists the record with the fewest standing skips that make it unsafe, and every account on the page that's wrong now. On a tie, the list whose first differing number is lower wins, so 1, 5 comes before 2, 3.
 - An accepted redo reopens the standing skips of all its page's later records if it redoes an image, or leaves the page needing a skipped record. The reply then ends with their numbers, as in "Decide again: 5, 9.", even for a record that was marked redone or undone.
-- An uncommitted change that never reached its page may be left out altogether, if nothing later has to be written to that page.
+- An uncommitted change that never reached its page may be left out altogether, if nothing later has to be written to that page. `done` is then accepted and isn't a mistake, but may warn.
+- An accepted `done` warns of each page where undoing all the uncommitted updates that have no compensation would change a balance. The page's paragraph lists all those records, lowest first, and each account that would change, in the page's order, with its net gain or loss. The paragraphs follow the table of pages in page order, and then the book's rule is given once.
 - Undos may come in any order, because records hold amounts and each compensation names its update. Real ARIES undoes the newest first, and so do the hints.
 - A step that mends a torn page by luck is accepted, with a warning. No exercise starts with such a step on offer.
 - A page write during recovery is all or nothing. Only the first crash tears anything.

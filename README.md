@@ -39,6 +39,8 @@ In an exercise, the steps are `redo N`, `skip N`, `undo N` and `done`. There are
 
 There's no answer key. A step is **safe** if the power could fail again during it or after it, and a textbook recovery would still reach the right balances.
 
+`done` is accepted once the balances are right. If you've left an uncommitted update with no compensation, it warns of what a new write to that page and another crash would do to them. A warning isn't a mistake.
+
 Skips add up. One is refused if its page can't be made right without redoing that record or one whose skip stands. A redo takes its own record's skip back, and may reopen later ones on its page, which its reply lists after "Decide again".
 
 `play` exits with 0 if the exercise that it began with was finished with no unsafe step, and otherwise with 1, so a teacher can pipe in a student's answers. A wrong command line gives 2, and input or output that fails gives 3. The top of src/disk.stet has the disk's layout.

@@ -3,6 +3,7 @@ import ./disk { Account, Change, Database, Lsn, PageNumber }
 import ./mistakes { Fault, Mistake, page_of }
 import ./recovery { Step }
 import ./safety
+import ./textbook
 import ./view { change_text, page_name }
 
 pub data Harm { account: Account, gets: Int, owed: Int }
@@ -64,6 +65,35 @@ pub fn why_skip(database: Database, lsn: Lsn) -> Text {
   }
 
   "Page {name} can still reach the right balances without record {lsn}."
+}
+
+// A paragraph for each page of a finished disk that a new write and another crash would spoil. The
+// write's stamp would say that the page holds its loose updates, so they'd be undone with no redo.
+pub fn warnings(database: Database) -> List<Text> {
+  claim result.is_empty() == textbook.is_settled(database.log)
+
+  [0, 1, 2].filter_map(number => warning(database, number))
+}
+
+fn warning(database: Database, number: PageNumber) -> Text? {
+  var changes = List<Text>()
+  for slot in 0..disk.slot_count {
+    account = Account { page: number, slot }
+    gain = recovery.gain_from_undos(database.log, account)
+    if gain != 0 {
+      changes.push("{account.name()} would {if gain > 0 { "gain" } else { "lose" }} {gain.abs()}")
+    }
+  }
+
+  if changes.is_empty() { return none }
+  loose = safety.loose_updates_on(database.log, number)
+  "Warning: nothing in the log takes back {records_text(loose)}, which never committed. "
+    + "After a new write to page {page_name(number)} and another crash, "
+    + "recovery would undo {if loose.size == 1 { "it" } else { "them" }}: {changes.join(", and ")}."
+}
+
+fn records_text(records: [Lsn]) -> Text {
+  "{if records.size == 1 { "record" } else { "records" }} {view.numbers(records)}"
 }
 
 fn change_in(database: Database, lsn: Lsn) -> Change {
@@ -170,9 +200,8 @@ fn jump_evidence(database: Database, step: Step, lsn: Lsn) -> List<Text> {
   stamp = database.pages[number].stamp
   new_stamp = if step is :undo(_) { database.log.size + 1 } else { lsn }
   jumped = recovery.changes_after(database.log, number, stamp).filter(other => other < new_stamp)
-  lacking = "{if jumped.size == 1 { "record" } else { "records" }} {view.numbers(jumped)}"
   [
-    "Page {page_name(number)} is stamped {stamp}, so it still lacks {lacking}.",
+    "Page {page_name(number)} is stamped {stamp}, so it still lacks {records_text(jumped)}.",
     "This step would stamp it {new_stamp}, which says that it has every change up to there.",
     "Redo a page's changes in order, and before you undo anything on it.",
   ]

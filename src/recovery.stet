@@ -63,6 +63,22 @@ pub fn is_loose(log: [Record], lsn: Lsn) -> Bool {
 
 pub fn loose_updates(log: [Record]) -> List<Lsn> { find_all(log, (lsn, _) => is_loose(log, lsn)) }
 
+// What the account would gain if all the loose updates were undone. A loss is negative.
+pub fn gain_from_undos(log: [Record], account: Account) -> Int {
+  claim result == -to_undo(log, account, log.size)
+
+  var gain = 0
+  for index, record in log {
+    invariant gain == -to_undo(log, account, index)
+
+    if record is :update(change) and change.account == account and is_loose(log, index + 1) {
+      gain -= change.amount
+    }
+  }
+
+  gain
+}
+
 // The changes to a page that come after a stamp, which a page with that stamp doesn't hold.
 pub fn changes_after(log: [Record], number: PageNumber, stamp: Lsn) -> List<Lsn> {
   find_all(log, (lsn, record) => lsn > stamp and record.change()?.account.page == number)

@@ -282,7 +282,7 @@ fn can_finish_without(database: Database, number: PageNumber, skipped: [Lsn]) ->
   false
 }
 
-fn loose_updates_on(log: [Record], number: PageNumber) -> List<Lsn> {
+pub fn loose_updates_on(log: [Record], number: PageNumber) -> List<Lsn> {
   claim every lsn in result {
     textbook.needs_undo(log, lsn) and textbook.changes_page(log[lsn - 1], number)
   }

@@ -283,7 +283,7 @@ fn Session.decide(edit self, step: Step) -> Text {
     :undo(lsn) => @marks[lsn] = "undone"
     :done => {
       @status = :finished
-      return "Recovered. Every account has its committed changes, and no others.\n{view.pages(@database)}"
+      return recovered(@database)
     }
   }
 
@@ -294,6 +294,17 @@ fn Session.decide(edit self, step: Step) -> Text {
   }
 
   wrapped(reply)
+}
+
+fn recovered(database: Database) -> Text {
+  var reply =
+    "Recovered. Every account has its committed changes, and no others.\n{view.pages(database)}"
+  warnings = explain.warnings(database)
+  if warnings.is_empty() { return reply }
+
+  reply.add("\n")
+  for warning in warnings { reply.add(wrapped(warning)) }
+  reply + by_the_book
 }
 
 fn Session.mark_redone(edit self, lsn: Lsn) {

@@ -71,6 +71,26 @@ test "a step that mends a torn page by luck is accepted, with a warning" {
   expect session.respond("done").starts_with("Recovered.")
 }
 
+// No exercise has amounts that cancel out, so these disks are made by hand.
+fn with_updates_that_cancel(take others: List<disk.Record>) -> Session {
+  cancelling = [samples.update(1, samples.ana, 40), samples.update(2, samples.ana, -40)]
+  sitting(samples.crashed(0, 500, 500, others + cancelling))
+}
+
+test "updates whose undos would change no balance get no warning" {
+  var session = with_updates_that_cancel([])
+  expect session.respond("done").ends_with(view.pages(session.database))
+}
+
+test "a warning lists all the page's records, but only the accounts that would change" {
+  var session = with_updates_that_cancel([samples.update(1, samples.beto, 25)])
+  expect session.respond("done").lines()[6..9] == [
+    "Warning: nothing in the log takes back records 1, 2, 3, which never committed.",
+    "After a new write to page A and another crash, recovery would undo them: Beto",
+    "would lose 25.",
+  ]
+}
+
 test "a hint takes no step, and is counted" {
   var session = sitting(samples.torn_commit())
   expect session.respond("hint").starts_with("Try undo 1. Record 2 looks like T1's commit")
