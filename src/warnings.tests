@@ -64,6 +64,16 @@ test "a warning gives an account's net amount, and comes only once done is accep
   expect sitting.closing().starts_with("Finished, with 1 unsafe step. The first was step 2, done,")
 }
 
+test "a hint gives the book's next step where done would get a warning" {
+  var sitting = after(:torn_page, 22, ["redo 5", "redo 9"])
+  expect sitting.respond("hint")
+    == "Try redo 10. Page A is stamped 5, and this is its next change.\n"
+  for line in ["redo 10", "redo 11", "undo 11", "undo 10"] { _ = sitting.respond(line) }
+  expect sitting.respond("hint")
+    == "Try done. Every page is whole, and holds just the committed changes.\n"
+  expect finish(edit sitting).is_empty() and sitting.closing() == "No mistakes, with 2 hints.\n"
+}
+
 // A sitting, beside the model's disk.
 data Walk { sitting: Session, plain: Model }
 
