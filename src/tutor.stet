@@ -4,25 +4,29 @@ import ./explain
 import ./mistakes { page_of }
 import ./recovery { Step }
 import ./safety
+import ./textbook { is_settled }
 import ./view { page_name }
 
 pub data Advice { step: Step, reason: Text }
 
 // A safe next step, from wherever the student has got to.
 pub fn hint(database: Database) -> Advice {
+  // It says `done` exactly when that would be accepted with no warning.
+  claim (result.step == :done) == (safety.is_safe(database, :done) and is_settled(database.log))
+
   if safety.is_safe(database, :done) { return advice(database, :done) }
   advice(database, recovery.textbook_steps(database).first() else panic("there's work left"))
 }
 
 // A redo or a skip for every record that has a page, then the undos, and then `done`.
 pub fn worked_solution(crashed: Database) -> List<Advice> {
-  textbook = recovery.textbook_steps(crashed)
+  book = recovery.textbook_steps(crashed)
   steps = recovery
     .find_all(crashed.log, (_, record) => record.page() is not none)
-    .map(lsn => if textbook.has(:redo(lsn)) { Step.redo(lsn) } else { Step.skip(lsn) })
+    .map(lsn => if book.has(:redo(lsn)) { Step.redo(lsn) } else { Step.skip(lsn) })
 
   var database = copy crashed, solution = List<Advice>()
-  for step in steps + textbook.filter(step => step is :undo(_)) + [Step.done] {
+  for step in steps + book.filter(step => step is :undo(_)) + [Step.done] {
     solution.push(advice(database, step))
     recovery.apply(edit database, step)
   }

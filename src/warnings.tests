@@ -6,6 +6,7 @@ import ./disk
 import ./model { Model }
 import ./session { Session }
 import ./traps { Trap }
+import ./tutor
 
 const by_the_book = "By the book, every uncommitted update is redone if missing, and then undone."
 
@@ -138,4 +139,43 @@ test "wherever a student finishes, they're told just what a new write and a cras
 
     walk.wander(edit rng)
   }
+}
+
+fn hinted_step(edit sitting: Session) -> Text {
+  sitting.respond("hint").trim_prefix("Try ").cut('.').0
+}
+
+test "from anywhere, hints say done as soon as it would get no warning, and get there" (
+  seed: u64,
+  scale: Scale,
+) {
+  set_time_limit(120s)
+  var walk = Walk(Choice { trap: each(Trap.all), seed, scale }), rng = random.new(seed)
+  for _ in 0..rng.below(15) {
+    walk.wander(edit rng)
+    _ = walk.sitting.respond("skip {1 + rng.below(walk.plain.log.size)}")
+  }
+
+  // No record needs more than a redo and an undo.
+  for _ in 0..=2 * walk.plain.log.size {
+    var finisher = copy walk.sitting
+    reply = finisher.respond("done")
+    step = hinted_step(edit walk.sitting)
+    expect (step == "done") == (reply.starts_with("Recovered.") and not reply.contains("Warning"))
+    if step == "done" { break }
+    expect walk.sitting.respond(step).starts_with("Safe.")
+  }
+
+  expect finish(edit walk.sitting).is_empty()
+}
+
+test "a worked solution finishes with no warning" (seed: u64, scale: Scale) {
+  set_time_limit(120s)
+  choice = Choice { trap: each(Trap.all), seed, scale }
+  var sitting = Session(choice)
+  for advice in tutor.worked_solution(choice.crashed_disk()) {
+    if advice.step != :done { _ = sitting.respond("{advice.step}") }
+  }
+
+  expect finish(edit sitting).is_empty() and sitting.is_clean_pass()
 }
