@@ -13,6 +13,7 @@
 6. The same seed always gives me the same exercise.
 7. A shrunken exercise is smaller, and still has the trap.
 8. If I finish with no warning, a new write to any page and another crash would spoil no balance. If I'm warned, the gains and losses are just what would happen.
+9. Following the hints, from wherever I've got to, or a worked solution, finishes with no warning.
 
 ## Other rules
 - A safe step has to survive a second crash. So one shortcut is refused although its final balances are right: jumping a page's stamp over an uncommitted change that the page never got. A second recovery would undo that change, and take money that was never paid.
@@ -27,6 +28,7 @@
 - A page write during recovery is all or nothing. Only the first crash tears anything.
 - A torn commit stays in the log, and new compensations go after it, so that record numbers never change meaning.
 - A line that can't be understood, or a step on a record that it can't act on, gets no verdict. A line with no verdict isn't a mistake and doesn't affect the exit code, whether it's typed or piped.
+- A hint says `done` as soon as that would be accepted with no warning. Until then it gives the book's next step.
 - Hints ignore skips, so one may advise redoing a record whose skip stands.
 - Hints are counted in the closing line of a clean run, but don't change the exit code.
 - A shrunken exercise keeps the chosen trap always, and the student's mistake too whenever the crashed disk has room for it. It has room if a student who follows the textbook could at some point make that mistake in one step, without repeating a step or acting on a compensation of their own.

@@ -14,7 +14,10 @@ pub fn hint(database: Database) -> Advice {
   // It says `done` exactly when that would be accepted with no warning.
   claim (result.step == :done) == (safety.is_safe(database, :done) and is_settled(database.log))
 
-  if safety.is_safe(database, :done) { return advice(database, :done) }
+  if safety.is_safe(database, :done) and explain.warnings(database).is_empty() {
+    return advice(database, :done)
+  }
+
   advice(database, recovery.textbook_steps(database).first() else panic("there's work left"))
 }
 
