@@ -117,6 +117,44 @@ test "a failed exercise shrinks to one where the same mistake can be made" {
   expect session.closing().contains("To start again")
 }
 
+test "an exercise with no room for the mistake that it was to keep says so, and play goes on" {
+  var session = Session(Choice { trap: :lost_write, seed: 7, scale: :small(:double_undo) })
+  expect session.opening().lines().first_items(3) == [
+    "Exercise lost-write 7 --keep double-undo",
+    "This exercise has the trap, but I couldn't keep double-undo in it.",
+    "The power failed, and this is what the disk holds. The trap: a committed change",
+  ]
+
+  for line in ["redo 1", "done"] { _ = session.respond(line) }
+  expect session.closing()
+    == "No mistakes. Now try the full exercise:\n  recover play lost-write 7\n"
+}
+
+test "shrink says when it drops a mistake that was made off the book's path" {
+  var session = Session(Choice { trap: :torn_page, seed: 6102 })
+  for line in ["redo 4", "redo 10", "undo 5"] { _ = session.respond(line) }
+  expect session.respond("shrink").lines().first_items(4) == [
+    "Shrunk to 5 records, with the same trap.",
+    "",
+    "Exercise torn-page 6102 --keep undid-missing",
+    "This exercise has the trap, but I couldn't keep undid-missing in it.",
+  ]
+}
+
+test "shrink doesn't say so when it keeps the mistake, and done alone may solve what's left" {
+  var session = Session(Choice { trap: :already_written, seed: 7 })
+  _ = session.respond("redo 1")
+  expect session.respond("shrink").lines().first_items(5) == [
+    "Shrunk to 2 records, with the same trap. It still has room for a step that",
+    "applies a change twice, as yours did.",
+    "",
+    "Exercise already-written 7 --keep double-redo",
+    "The power failed, and this is what the disk holds. The trap: a committed change",
+  ]
+
+  expect session.respond("done").starts_with("Recovered.")
+}
+
 test "solving the shrunken exercise leads back to the full one, and doesn't pass it" {
   var session = Session(Choice { trap: :lost_write, seed: 7 })
   expect session.respond("shrink").starts_with("Shrunk to 2 records, with the same trap.\n")
