@@ -9,6 +9,7 @@ import ./model { Model, Row }
 import ./recovery { Step }
 import ./safety
 import ./session { Session }
+import ./skips { can_skip_too_much }
 import ./traps { Trap }
 
 const owners: List<Text> = [
@@ -292,4 +293,52 @@ test "the trap that an exercise announces is true of its bytes, full or shrunken
   opening = Session(choice).opening().words().list().join(" ")
   plain = model.read(choice.crashed_disk().encode(), [])
   expect true_traps(plain).any(words => opening.contains("The trap: {words}."))
+}
+
+// `done` makes a mistake for each record that leaves a whole page wrong, though it names just one.
+fn would_done_make(plain: Model, mistake: Mistake) -> Bool {
+  numbers_where(plain, row => row.kind is 'U' | 'R').any(lsn => {
+    facts = Facts(plain, lsn)
+    is_update_on_page = facts.row.kind == 'R' and facts.row.numbers[1] <= facts.stamp
+    not facts.is_torn
+      and (facts.is_on_page() or facts.is_committed() or is_update_on_page)
+      and facts.bears_out(:done, mistake)
+  })
+}
+
+// Room as NOTES.md defines it. Before each of the book's steps, a student tries every step that
+// they haven't taken, on every record that the crash left.
+fn has_room(choice: Choice, mistake: Mistake) -> Bool {
+  if mistake == :skipped_all { return can_skip_too_much(choice) }
+
+  var database = choice.crashed_disk(), sitting = Session(choice), untried: List<Step> = [:done]
+  for lsn in 1..=database.log.size { untried.extend([:redo(lsn), :skip(lsn), :undo(lsn)]) }
+  for next in recovery.textbook_steps(database) + [Step.done] {
+    if would_done_make(model.read(database.encode(), []), mistake) { return true }
+    for step in untried {
+      var student = copy sitting
+      if student.respond("{step}").starts_with("UNSAFE: {step} {mistake.title}.") { return true }
+    }
+
+    untried.retain(step => step != next)
+    _ = sitting.respond("{next}")
+    recovery.apply(edit database, next)
+  }
+
+  false
+}
+
+test "an exercise says that it couldn't keep a mistake exactly when it has no room for it" (
+  seed: u64,
+  scale: Scale,
+) {
+  set_time_limit(120s)
+  choice = Choice { trap: each(Trap.all), seed, scale }
+  opening = Session(choice).opening()
+  if scale is :small(some(mistake)) and not has_room(choice, mistake) {
+    name = mistake.name.replace("_", "-")
+    expect opening.lines()[1] == "This exercise has the trap, but I couldn't keep {name} in it."
+  } else {
+    expect not opening.contains("couldn't keep")
+  }
 }

@@ -138,7 +138,7 @@ test "the help page says that skips add up, and that a redo takes one back" {
 }
 
 // Before each of the textbook's redos, a student tries to skip all that they haven't redone.
-fn can_skip_too_much(choice: Choice) -> Bool {
+pub fn can_skip_too_much(choice: Choice) -> Bool {
   crashed = choice.crashed_disk()
   var sitting = Session(choice), undecided = List.filled_by(crashed.log.size, index => index + 1)
   for step in recovery.textbook_steps(crashed) {
