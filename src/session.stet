@@ -1,6 +1,6 @@
 // One sitting at the trainer. It takes a line and returns the reply, and uses no ports.
 import unicode/wrapping
-import ./choice { Choice }
+import ./choice { Choice, spelled }
 import ./disk { Database, Lsn }
 import ./explain
 import ./mistakes { Mistake }
@@ -84,7 +84,12 @@ pub fn Session.is_clean_pass(self) -> Bool {
 pub spec fn Session.can_still_pass(self) -> Bool { @first_mistake is none and not @has_shrunk }
 
 pub fn Session.opening(self) -> Text {
-  "Exercise {@choice}\n"
+  var heading = "Exercise {@choice}\n"
+  if @choice.scale is :small(some(mistake)) and not mistakes.invites(@database, mistake) {
+    heading.add("This exercise has the trap, but I couldn't keep {spelled(mistake.name)} in it.\n")
+  }
+
+  heading
     + wrapped(
       "The power failed, and this is what the disk holds. The trap: {@choice.trap.summary}."
     )

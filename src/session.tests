@@ -141,6 +141,12 @@ test "shrink says when it drops a mistake that was made off the book's path" {
   ]
 }
 
+test "it's the shrunken disk's room that counts, which the full one may lack" {
+  choice = Choice { trap: :torn_page, seed: 57, scale: :small(:undid_missing) }
+  expect not mistakes.invites(Choice { ..choice, scale: :full }.crashed_disk(), :undid_missing)
+  expect not Session(choice).opening().contains("couldn't keep")
+}
+
 test "shrink doesn't say so when it keeps the mistake, and done alone may solve what's left" {
   var session = Session(Choice { trap: :already_written, seed: 7 })
   _ = session.respond("redo 1")
