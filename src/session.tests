@@ -113,7 +113,7 @@ test "a failed exercise shrinks to one where the same mistake can be made" {
   again = Session(Choice { trap: :torn_page, seed: 7, scale: :small(:undid_committed) })
   expect news.ends_with(again.opening())
   expect session.respond("undo 1").contains("takes back a committed change")
-  expect session.respond("shrink") == "This exercise is already as small as it gets.\n"
+  expect session.respond("shrink") == "I can't shrink this exercise any further.\n"
   expect session.closing().contains("To start again")
 }
 
@@ -159,6 +159,15 @@ test "shrink doesn't say so when it keeps the mistake, and done alone may solve 
   ]
 
   expect session.respond("done").starts_with("Recovered.")
+}
+
+test "shrink declines without saying that no shorter exercise exists" {
+  choice = Choice { trap: :torn_page, seed: 550, scale: :small(none) }
+  expect choice.crashed_disk().log.size == 5
+  expect Choice { ..choice, scale: :small(:undid_missing) }.crashed_disk().log.size == 4
+
+  var session = Session(choice)
+  expect session.respond("shrink") == "I can't shrink this exercise any further.\n"
 }
 
 test "solving the shrunken exercise leads back to the full one, and doesn't pass it" {
