@@ -221,6 +221,11 @@ spec fn is_shrunk_from(smaller: Session, larger: Session) -> Bool {
 }
 
 fn Session.shrink(edit self) -> Text {
+  // It either shrinks, or changes nothing and speaks only for its own search, which may have missed
+  // a shorter exercise.
+  claim (@has_shrunk and is_shrunk_from(self, old self))
+    or (identical(self, old self) and result == "I can't shrink this exercise any further.\n")
+
   smaller = @smaller() else return "This exercise is already as small as it gets.\n"
   records = smaller.database.log.size.with_noun("record", "records")
   var news = "Shrunk to {records}, with the same trap."
