@@ -1,8 +1,7 @@
 # Notes
 
 ## Open questions about the spec
-1. Should `shrink` look harder? It can lose a mistake that was made off the textbook's path (`torn-page 6102`, after `redo 4`, `redo 10` and `undo 5`). It can also say "as small as it gets" when a shorter log exists (`torn-page 550 --small` has 5 records, and `--keep undid-missing` has 4). A wider search would change some seeds' shrunken exercises.
-2. Should a disk have room for a mistake that only `done` makes, when its reply names another one first? Today it has, so `play perfect-storm 0 --keep trusted-torn-commit` doesn't say that it couldn't keep it. An early `done` there does keep T3's changes, but a student who follows the book is told of the torn page or T1's rollback instead. I've only seen this in `perfect-storm`. The alternative is to count just the mistake that's named, which would add the line to such exercises, or else change their disks.
+1. Should a disk have room for a mistake that only `done` makes, when its reply names another one first? Today it has, so `play perfect-storm 0 --keep trusted-torn-commit` doesn't say that it couldn't keep it. An early `done` there does keep T3's changes, but a student who follows the book is told of the torn page or T1's rollback instead. I've only seen this in `perfect-storm`. The alternative is to count just the mistake that's named, which would add the line to such exercises, or else change their disks.
 
 ## Rules that must always hold
 1. I can solve every exercise from what the screen shows me.
@@ -35,7 +34,7 @@
 - A shrunken exercise keeps the chosen trap always, and the student's mistake too whenever the crashed disk has room for it. It has room if a student who follows the textbook could at some point make that mistake in one step, without repeating a step or acting on a compensation of their own. An early `done` makes a mistake for each thing that it leaves wrong, though its reply names only the first.
 - A disk has room for `skipped-all` if a student who follows the textbook can at some point make it by skipping records that they haven't redone.
 - If an exercise's title has `--keep` and its own disk has no room for that mistake, the line under the title says so, in `play` and after `shrink`. Play goes on.
-- `shrink` keeps the first mistake of the current exercise, and always starts from the full one. It declines if the result wouldn't be shorter than the current one.
+- `shrink` keeps the first mistake of the current exercise, and always starts from the full one. It declines if the result wouldn't be shorter than the current one, and doesn't search for a shorter exercise in any other way.
 - A full exercise always has a change to redo, and never has a trap that's later in the list than its own.
 - A shrunken `already-written` needn't have a change to redo. Leaving it alone is the lesson.
 - A seed is any whole number from 0 to 2^64 - 1. One that the program picks is below a million.

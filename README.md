@@ -43,7 +43,7 @@ There's no answer key. A step is **safe** if the power could fail again during i
 
 Skips add up. One is refused if its page can't be made right without redoing that record or one whose skip stands. A redo takes its own record's skip back, and may reopen later ones on its page, which its reply lists after "Decide again".
 
-A shrunken exercise always has its trap, but may have no room for the mistake that it was to keep, and then says so under its title. A mistake that you made off the book's path may not be kept.
+A shrunken exercise always has its trap, but may have no room for the mistake that it was to keep, and then says so under its title. A mistake that you made off the book's path may not be kept. When `shrink` says that it can't go any further, a shorter exercise may still exist.
 
 `play` exits with 0 if the exercise that it began with was finished with no unsafe step, and otherwise with 1, so a teacher can pipe in a student's answers. A wrong command line gives 2, and input or output that fails gives 3. The top of src/disk.stet has the disk's layout.
 

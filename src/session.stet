@@ -226,7 +226,7 @@ fn Session.shrink(edit self) -> Text {
   claim (@has_shrunk and is_shrunk_from(self, old self))
     or (identical(self, old self) and result == "I can't shrink this exercise any further.\n")
 
-  smaller = @smaller() else return "This exercise is already as small as it gets.\n"
+  smaller = @smaller() else return "I can't shrink this exercise any further.\n"
   records = smaller.database.log.size.with_noun("record", "records")
   var news = "Shrunk to {records}, with the same trap."
   if @first_mistake is some(first) and mistakes.invites(smaller.database, first.mistake) {
