@@ -62,17 +62,18 @@ A shrunken exercise always has its trap, but may have no room for the mistake th
 - No page is ever stamped beyond its log, which the claims on undos and skips rely on.
 - Every page can be made right without redoing a record whose skip stands: at the start, and after each skip, redo and undo.
 - It's finished only when every page is whole, and every account holds its opening balance plus its committed changes. This and the one before rest on the check of each exercise, below.
+- If a new write and another crash would spoil a balance, an accepted `done` ends with the warning's last line, "By the book, …". A new write here is one update, by a new transaction that commits, which reaches its page.
 - Each step gets the judge's verdict once, and the sitting goes on from the disk and the skips that the judge leaves. A refusal's reply begins with `UNSAFE:`. The count of unsafe steps and the first mistake follow from those verdicts, since the last `shrink` if there was one.
 - Unless input or output fails, `play` exits with 0 exactly when every verdict was safe, the last was on `done`, and the exercise wasn't shrunk. Otherwise it exits with 1.
 - `shrink` either changes nothing, or starts again with the same trap and a shorter log than the current exercise began with.
 
-It's also proved that a whole page or record reads back from its bytes as it was written.
+It's also proved that a whole page or record reads back from its bytes as it was written, and that the step chosen for a hint is `done` exactly when that would be accepted with nothing to warn of.
 
 **Where the proofs stop:**
 - They cover calls that return. That nothing panics, overflows or runs forever is only tested.
 - "Recover" means the formula in src/textbook.stet. "Can be made right" means safe redos and then undos, as src/plans.stet defines it. That these are the right definitions, and that no other order does better, is tested against the model below.
 - They begin once a line is taken for a step. Parsing is only tested, and so is telling a step from a slip like `redo 99`, which gets no verdict.
-- Of the replies, they cover just the first word of a refusal or a finish. The other words, and printing them, are only tested.
+- Of the replies, they cover just the first word of a refusal or a finish, the last line of a warning, and the words with which `shrink` declines. The other words, and printing them, are only tested.
 
 **Checked on every call,** with a proof that the check can't be bypassed:
 - An accepted step leaves unchanged what the disk would recover to.
@@ -84,7 +85,9 @@ It's also proved that a whole page or record reads back from its bytes as it was
 - Every verdict matches that of a separate, slow model that reads the raw bytes and searches every safe order. In random sittings, it also agrees on which skips stand, and which are blamed, reopened and marked.
 - A simulated student who reads only the screen solves the exercises, and students with a blind spot are caught by the matching trap, full or shrunken.
 - The trap that's announced, a mistake's name, and the records and stamps that explain a refusal or a safe skip, are true of the bytes. A student is told that a record has to be redone only if it can't be skipped. The balances that are foretold come true, even for a skipped image or an undo that's cut short.
+- A page is warned of only if a new write and a crash would spoil it, and the records, gains and losses are those that the model then finds.
+- An exercise says that it couldn't keep a mistake exactly when a simulated student who follows the book finds no way to make it.
 - The closing words agree with the replies on the screen.
 - No exercise has a change of zero, or starts with a lucky way to mend a torn page.
-- Hints and worked solutions reach the end. Shrinking doesn't always reach the shortest possible log.
+- Hints and worked solutions reach the end, with no warning.
 - Seeds give the same bytes as before, for 200 seeds of each trap. The compiler also checks that making an exercise reads no clock, file or outside randomness.
