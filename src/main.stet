@@ -65,6 +65,8 @@ fn play(chosen: Choice) -> u8 {
   while session.status == :playing {
     // The sitting remembers what the judge said, so it can speak for the judge at the end.
     invariant if session.can_still_pass() { safety.try_step never returned false }
+
+    // And it only finishes on the judge's word.
     invariant if session.status == :finished { safety.try_step(step: :done) returned true }
 
     if is_typed { io.write_stdout("\n> ") }

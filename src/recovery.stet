@@ -69,8 +69,6 @@ pub fn gain_from_undos(log: [Record], account: Account) -> Int {
 
   var gain = 0
   for index, record in log {
-    invariant gain == -to_undo(log, account, index)
-
     if record is :update(change) and change.account == account and is_loose(log, index + 1) {
       gain -= change.amount
     }

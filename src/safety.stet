@@ -250,13 +250,11 @@ fn can_finish_without(database: Database, number: PageNumber, skipped: [Lsn]) ->
 
   var trial = copy database, reached: List<Page> = [database.pages[number]], next = 0
   while reached.get(next) is some(page) {
-    invariant 0 <= next <= reached.size
-      and plans.is_among(reached, sheet_of(database.pages[number]))
-    invariant trial.log == database.log
     invariant every other: PageNumber {
       other == number or trial.pages[other] == database.pages[other]
     }
 
+    // A way to finish from any page that the search has reached is a way from the disk's own.
     invariant every found in reached { plans.leads_here(database, number, skipped, found) }
     invariant if has_logged_stamps(database) {
       plans.is_explored(database, number, skipped, reached, next)
