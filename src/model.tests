@@ -4,7 +4,7 @@
 import crc
 
 pub data Row { kind: u8, transaction: Int, page: Int, slot: Int, numbers: List<Int> }
-pub data Sheet { stamp: Int, balances: List<Int>, is_whole: Bool }
+pub data Sheet { stamp: Int, balances: List<Int>, is_whole: Bool, bad_checksum: u32? }
 pub data Model { pages: List<Sheet>, log: List<Row>, owed: List<Int> }
 
 fn number_at(bytes: [u8], at: Int) -> Int {
@@ -13,10 +13,14 @@ fn number_at(bytes: [u8], at: Int) -> Int {
 }
 
 pub fn read(bytes: [u8], take owed: List<Int>) -> Model {
-  pages = bytes[..96].chunks(32).map(page => Sheet {
-    stamp: number_at(page, 2),
-    balances: [14, 22, 30].map(at => number_at(page, at)),
-    is_whole: page.be32(4) == crc.crc32(0, concat([page[..4], page[8..]])),
+  pages = bytes[..96].chunks(32).map(page => {
+    is_whole = page.be32(4) == crc.crc32(0, concat([page[..4], page[8..]]))
+    Sheet {
+      stamp: number_at(page, 2),
+      balances: [14, 22, 30].map(at => number_at(page, at)),
+      is_whole,
+      bad_checksum: if is_whole { none } else { page.be32(4) },
+    }
   })
 
   log = bytes[96..].chunks(16).map(row => Row {
@@ -41,6 +45,7 @@ pub fn Model.redo(edit self, lsn: Int) {
 
   page.stamp = lsn
   page.is_whole = true
+  page.bad_checksum = none
 }
 
 fn Model.log_undo(edit self, lsn: Int) {
@@ -50,6 +55,46 @@ fn Model.log_undo(edit self, lsn: Int) {
 pub fn Model.undo(edit self, lsn: Int) {
   @log_undo(lsn)
   @redo(@log.size)
+}
+
+const owners = "Ana   Beto  CamilaDiego Elena FelipeGloriaHugo  Irene "
+
+fn checksum(page: Int, stamp: Int, balances: [Int]) -> u32 {
+  var bytes: List<u8> = ['P', u8(65 + page)]
+  bytes.put_be16(u16(stamp))
+  for slot, balance in balances {
+    bytes.extend(owners.bytes[18 * page + 6 * slot..][..6])
+    bytes.put_be16(u16.wrap(balance))
+  }
+
+  crc.crc32(0, bytes)
+}
+
+// These three are the writes during which the power may fail.
+pub fn Model.cut_redo(edit self, lsn: Int) {
+  page = @log[lsn - 1].page
+  if not @log.any(row => row.kind == 'I' and row.page == page) { return }
+
+  was = copy @pages[page]
+  @redo(lsn)
+  balances = copy @pages[page].balances
+  stored = was.bad_checksum else checksum(page, was.stamp, was.balances)
+  is_whole = stored == checksum(page, was.stamp, balances)
+  @pages[page] = Sheet {
+    stamp: was.stamp,
+    balances,
+    is_whole,
+    bad_checksum: if is_whole { none } else { stored },
+  }
+}
+
+pub fn Model.cut_compensation(edit self, lsn: Int) {
+  @log.push(Row { ..@log[lsn - 1], kind: '?', numbers: [-@log[lsn - 1].numbers[0], 0, 0] })
+}
+
+pub fn Model.cut_undo_page(edit self, lsn: Int) {
+  @log_undo(lsn)
+  @cut_redo(@log.size)
 }
 
 fn Model.is_page_right(self, page: Int) -> Bool {
@@ -81,7 +126,7 @@ fn recovered(take model: Model) -> Model {
   model
 }
 
-fn survives_a_crash(take model: Model) -> Bool { recovered(model).is_right() }
+pub fn survives_a_crash(take model: Model) -> Bool { recovered(model).is_right() }
 
 // The database opens for business, and a new transaction pays into an account and commits. Its page
 // is written, the power fails again, and recovery runs.

@@ -211,7 +211,7 @@ pub fn harmed_disk(database: Database, step: Step) -> Database? {
   none
 }
 
-fn recovers_alike(a: Database, b: Database) -> Bool {
+pub fn recovers_alike(a: Database, b: Database) -> Bool {
   claim result == every account: Account { outcome(a, account) == outcome(b, account) }
 
   for page in 0..disk.page_count {

@@ -1,0 +1,63 @@
+// A second power failure, during one of the writes that a recovery makes.
+import ./disk { Database, Lsn, Page, PageNumber, Record }
+import ./mistakes { page_of }
+import ./recovery { Step }
+import ./safety
+
+// The write during which the power fails. The first is 1.
+pub type WriteNumber = Int where 1 <= it <= 99
+
+pub type Write = redo_page | compensation | undo_page
+
+// The writes that a step makes if it's accepted, in order.
+pub fn writes_of(step: Step) -> List<Write> {
+  match step {
+    :redo(_) => [:redo_page]
+    :undo(_) => [:compensation, :undo_page]
+    :skip(_) | :done => []
+  }
+}
+
+// The step's write that the outage cuts short, if any, given how many were made before the step.
+pub fn write_cut_short(outage: WriteNumber?, made: Int, step: Step) -> Write? {
+  writes_of(step).get((try outage) - made - 1)
+}
+
+// The disk that's left if the power fails during this write of a safe step.
+pub fn disk_left(before: Database, step: Step, write: Write) -> Database {
+  :redo(lsn) | :undo(lsn) = step else panic("no other step writes")
+  var after = copy before
+  recovery.apply(edit after, step)
+
+  var left = copy before
+  match write {
+    :compensation => left.log.push(torn_record(after.log.size, after.log[before.log.size]))
+    :redo_page | :undo_page => {
+      left.log = after.log
+
+      // Nothing could mend a torn page that has no image, so its write is all or nothing.
+      number = page_of(before, lsn)
+      if before.log.any(record => record is :image(pictured, _) and pictured == number) {
+        left.pages[number] = torn_page(number, before.pages[number], after.pages[number])
+      }
+    }
+  }
+
+  if not safety.recovers_alike(before, left) { panic("a safe step survives an outage") }
+  left
+}
+
+// Only the first sector reaches the disk.
+fn torn_record(lsn: Lsn, record: Record) -> Record {
+  var bytes = disk.encode_record(lsn, record)
+  bytes[disk.sector_size..].fill(0)
+  :torn(bytes)
+}
+
+// All but the first sector, which has the stamp and the checksum, reach the disk. The page is still
+// whole if the new balances are those that the old checksum was made for.
+fn torn_page(number: PageNumber, stored: Page, fresh: Page) -> Page {
+  var bytes = disk.encode_page(number, fresh)
+  bytes[..disk.sector_size].copy_from(disk.encode_page(number, stored)[..disk.sector_size])
+  disk.decode_page(bytes)
+}
