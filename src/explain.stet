@@ -23,6 +23,9 @@ pub fn unsafe_step(database: Database, step: Step, skips: [Lsn] = []) -> Explana
 }
 
 pub fn Explanation.sentences(self) -> List<Text> {
+  // An outage can tear a page whose balances are right.
+  if @harms.is_empty() { return @evidence }
+
   losses =
     @harms.map(harm => "{harm.account.name()} would end up with {harm.gets} instead of {harm.owed}")
   @evidence + ["{@premise}, {losses.join(", and ")}."]

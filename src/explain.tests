@@ -72,6 +72,15 @@ test "a torn page is explained by its checksum and its image" {
   ]
 }
 
+test "a torn page whose balances are right is refused with no sentence about them" {
+  var database = samples.torn_page()
+  database.pages[0].balances = [540, 525, 500]
+  step = each(Step.done, Step.skip(1))
+  expect not safety.is_safe(database, step)
+  expect said(database, step).last()
+    == "Redo its image, record 1, and then the changes to page A after that."
+}
+
 test "skipping a change that a torn page doesn't even claim to hold is a lost write" {
   var database = samples.torn_page()
   database.pages[0].stamp = 1
