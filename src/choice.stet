@@ -3,12 +3,13 @@ import ./disk { Account, Database }
 import ./exercise
 import ./history { History }
 import ./mistakes { Mistake, invites }
+import ./outage { WriteNumber }
 import ./shrink
 import ./textbook
 import ./traps { Trap }
 
 pub type Scale = full | small(keeping: Mistake?)
-pub data Choice { trap: Trap, seed: u64, scale: Scale = :full }
+pub data Choice { trap: Trap, seed: u64, scale: Scale = :full, outage: WriteNumber? = none }
 
 pub fn Choice.crashed_disk(self) -> Database uses nothing {
   claim @trap.is_in(result)
@@ -59,6 +60,7 @@ pub Choice is Shown {
       :small(some(mistake)) => " --keep {spelled(mistake.name)}"
     }
 
-    "{spelled(@trap.name)} {@seed}{options}"
+    last: Text = if @outage is some(number) { " --outage {number}" } else { "" }
+    "{spelled(@trap.name)} {@seed}{options}{last}"
   }
 }

@@ -78,6 +78,10 @@ pub fn Record.page(self) -> PageNumber? {
   if self is :image(number, _) { number } else { @change()?.account.page }
 }
 
+pub fn Record.is_torn_compensation(self) -> Bool {
+  self is :torn(bytes) and apparent_record(bytes) is some(:compensation(_, _))
+}
+
 pub fn balance_offset(slot: Slot) -> Size { sector_size * (slot + 2) - 2 }
 
 // The checksum that a page with these bytes ought to have.

@@ -3,8 +3,9 @@ import cli
 import io
 import printf
 import unicode
-import ./choice { Choice }
+import ./choice { Choice, Scale }
 import ./mistakes { Mistake }
+import ./outage { WriteNumber }
 import ./safety
 import ./session { Session }
 import ./traps { Trap }
@@ -18,12 +19,13 @@ type Command =
   | dump(trap: Trap, seed: u64, Options)   // write the crashed disk's raw bytes
 
 data Options {
-  small: Bool,     // shrink the exercise to the records that make its trap
-  keep: Mistake?,  // shrink it, but keep room for this mistake too
+  small: Bool,           // shrink the exercise to the records that make its trap
+  keep: Mistake?,        // shrink it, but keep room for this mistake too
+  outage: WriteNumber?,  // let the power fail again during write N, from 1 to 99
 }
 
 Command is cli.Cli
-Options is cli.Cli { keep as "--keep MISTAKE" }
+Options is cli.Cli { keep as "--keep MISTAKE", outage as "--outage N" }
 
 const not_passed: u8 = 1
 const io_failed: u8 = 3
@@ -32,7 +34,8 @@ const fresh_seeds = 1_000_000  // Few enough that a seed is easy to read out.
 
 fn choose(trap: Trap, seed: u64, options: Options) -> Choice {
   is_small = options.small or options.keep is not none
-  Choice { trap, seed, scale: if is_small { :small(options.keep) } else { :full } }
+  scale: Scale = if is_small { :small(options.keep) } else { :full }
+  Choice { trap, seed, scale, outage: options.outage }
 }
 
 fn trap_list() -> Text {

@@ -20,6 +20,11 @@ test "a wrong command line exits with 2" with scenarios {
       "dump torn 1",
       "dump torn-page -1",
       "dump torn-page 1 --keep nothing",
+      "play lost-write 7 --outage 0",
+      "play lost-write 7 --outage",
+      "solve lost-write 7 --outage 100",
+      "dump lost-write 7 --outage -1",
+      "dump lost-write 7 --outage soon",
     ] {
       result = run_command(arguments)
       expect result.exit_code == 2 and result.stdout == ""
@@ -65,6 +70,14 @@ test "with no seed, the exercise says how to get it again" with scenarios {
   with_tool(() => {
     first = run_command("play torn-commit").stdout
     expect run_command(first.lines()[0].replace("Exercise", "play")).stdout == first
+  })
+}
+
+test "an outage comes last in the title, and may be as late as write 99" with scenarios {
+  with_tool(() => {
+    lines = run_command("play --outage 99 --keep double-redo torn-page 7").stdout.lines()
+    expect lines[0] == "Exercise torn-page 7 --keep double-redo --outage 99"
+    expect lines.last() == "  recover play torn-page 7 --keep double-redo --outage 99"
   })
 }
 

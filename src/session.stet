@@ -4,6 +4,7 @@ import ./choice { Choice, spelled }
 import ./disk { Database, Lsn }
 import ./explain
 import ./mistakes { Mistake }
+import ./outage { Write }
 import ./progress
 import ./recovery { Step }
 import ./request
@@ -16,6 +17,9 @@ import ./view
 const help_page: Str = embed "help.txt"
 const line_width = 79
 const by_the_book = "By the book, every uncommitted update is redone if missing, and then undone.\n"
+
+const power_failed =
+  "Safe, but the power failed during that step. This is what the disk holds now.\n"
 
 pub type Status = playing | finished | quit
 
@@ -31,6 +35,8 @@ pub type Session {
   unsafe_decisions: Int = 0,
   first_mistake: FirstMistake? = none,
   hints: Int = 0,
+  writes: Int = 0,
+  cut_short: Write? = none,  // The sort of write during which the power failed, once it has.
   has_shrunk: Bool = false,
   pub readonly status: Status = :playing,
 }
@@ -174,6 +180,15 @@ spec fn is_as_judge_left_it(before: Session, after: Session, step: Step) -> Bool
 }
 
 pub fn Session.closing(self) -> Text {
+  if @status == :finished and @choice.outage is not none and @cut_short is none {
+    writes = @writes.with_noun("write", "writes")
+    return "The outage never came, since you made {writes}.\n{@report()}"
+  }
+
+  @report()
+}
+
+fn Session.report(self) -> Text {
   progress = if @status == :finished { "Finished" } else { "Not finished" }
   if @first_mistake is some(first) {
     count = @unsafe_decisions.with_noun("unsafe step", "unsafe steps")
@@ -275,6 +290,10 @@ fn Session.decide(edit self, step: Step) -> Text {
 
   if not safety.applies(@database, step) {
     if step is :redo(lsn) | :undo(lsn) and @has_record(lsn) {
+      if @database.log[lsn - 1].is_torn_compensation() {
+        return "Record {lsn} has a bad checksum, so it counts for nothing.\n"
+      }
+
       return "Record {lsn} changes no balance, so that step would do nothing.\n"
     }
 
@@ -287,6 +306,16 @@ fn Session.decide(edit self, step: Step) -> Text {
 
   @decisions += 1
   @verdicts = proof_only(@verdicts + [Verdict { step, is_safe: true }])
+  cut_short = outage.write_cut_short(@choice.outage, @writes, step)
+  @writes += outage.writes_of(step).size
+  if cut_short is some(write) {
+    @database = outage.disk_left(before, step, write)
+    @cut_short = write
+    @skips.clear()
+    @marks.clear()
+    return "{power_failed}\n{@evidence()}"
+  }
+
   match step {
     :redo(lsn) => @mark_redone(lsn)
     :skip(_) => {}

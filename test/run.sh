@@ -2,12 +2,14 @@
 # Tries the built program, $PROGRAM, in an empty folder.
 set -eu
 
-# The same seed gives the same bytes in every run, and a shrunken disk is smaller.
+# The same seed gives the same bytes in every run, outage or not, and a shrunken disk is smaller.
 for trap in $("$PROGRAM" list | cut -d ' ' -f 1); do
   "$PROGRAM" dump "$trap" 7 > first
   "$PROGRAM" dump "$trap" 7 > second
   "$PROGRAM" dump "$trap" 7 --small > small
+  "$PROGRAM" dump "$trap" 7 --outage 1 > with_outage
   cmp first second
+  cmp first with_outage
   test "$(head -c 2 first)" = PA
   test "$(wc -c < small)" -lt "$(wc -c < first)"
 done
