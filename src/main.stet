@@ -45,8 +45,17 @@ fn trap_list() -> Text {
 }
 
 fn solution(chosen: Choice) -> Text {
+  crashed = chosen.crashed_disk()
+  interruption = tutor.interruption(crashed, chosen.outage)
+    else return solution_lines(tutor.worked_solution(crashed))
+  solution_lines(interruption.so_far)
+    + "# The power failed during that step, so start again from the evidence.\n"
+    + solution_lines(tutor.worked_solution(interruption.left))
+}
+
+fn solution_lines(steps: [tutor.Advice]) -> Text {
   var text = ""
-  for advice in tutor.worked_solution(chosen.crashed_disk()) {
+  for advice in steps {
     text.add("{"{advice.step}".pad_end(7)}  # {advice.reason}\n")
   }
 

@@ -107,6 +107,51 @@ test "play accepts what solve prints" with scenarios {
   })
 }
 
+test "solve starts again from the evidence after the step that's cut short" with scenarios {
+  with_tool(() => {
+    expect run_command("solve torn-page 1 --small --outage 1").stdout.lines() == [
+      "redo 1   # Page B is torn, and this is its latest image.",
+      "# The power failed during that step, so start again from the evidence.",
+      "skip 1   # Page B is whole, so it can do without this image.",
+      "redo 2   # Page B is stamped 1, and this is its next change.",
+      "redo 3   # Page B is stamped 2, and this is its next change.",
+      "undo 3   # T2 has no commit record. Nothing compensates for record 3.",
+      "done     # Every page is whole, and holds just the committed changes.",
+    ]
+  })
+}
+
+test "wherever the power fails, solve says where, and play passes it with no warning" (
+  trap: Trap,
+  seed: u64,
+  scale: Scale,
+) {
+  set_time_limit(120s)
+  usual = solution(Choice { trap, seed, scale })
+  writes = usual.lines().sum(line => match line.first_bytes(4) {
+    "redo" => 1
+    "undo" => 2
+    else => 0
+  })
+
+  expect solution(Choice { trap, seed, scale, outage: writes + 1 }) == usual
+  for number in 1..=writes {
+    chosen = Choice { trap, seed, scale, outage: number }
+    steps = solution(chosen)
+    (before, some(_)) = steps.cut_text("# The power failed") else panic("the outage comes")
+    expect usual.starts_with(before)
+
+    var session = Session(chosen)
+    for at, line in steps.lines() {
+      reply = session.respond(line)
+      expect reply.starts_with("Safe, but the power failed") == (at == before.lines().size - 1)
+      expect not reply.contains("Warning") and not reply.contains("lucky")
+    }
+
+    expect session.is_clean_pass()
+  }
+}
+
 type Typed = step(recovery.Step) | hint | shrink | nonsense
 
 // The worked solution, with some other lines among its steps, and perhaps without its last few.

@@ -2,6 +2,7 @@
 import ./disk { Database, Lsn }
 import ./explain
 import ./mistakes { page_of }
+import ./outage { WriteNumber }
 import ./recovery { Step }
 import ./safety
 import ./textbook { is_settled }
@@ -35,6 +36,28 @@ pub fn worked_solution(crashed: Database) -> List<Advice> {
   }
 
   solution
+}
+
+// A worked solution through the step that an outage cuts short, and the disk that's then left.
+pub data Interruption { so_far: List<Advice>, left: Database }
+
+// Returns none if there's no outage, or the worked solution is done before it.
+pub fn interruption(crashed: Database, fails_in: WriteNumber?) -> Interruption? {
+  if fails_in is none { return none }
+
+  solution = worked_solution(crashed)
+  var database = copy crashed, made = 0
+  for at, advised in solution {
+    if outage.write_cut_short(fails_in, made, advised.step) is some(write) {
+      left = outage.disk_left(database, advised.step, write)
+      return Interruption { so_far: solution[..at + 1].list(), left }
+    }
+
+    made += outage.writes_of(advised.step).size
+    recovery.apply(edit database, advised.step)
+  }
+
+  none
 }
 
 fn advice(database: Database, step: Step) -> Advice {
