@@ -2,6 +2,8 @@
 // nothing else.
 import ./choice { Choice }
 import ./session { Session }
+import ./traps { Trap }
+import ./tutor
 
 const power_failed = "Safe, but the power failed during that step. This is what the disk holds now."
 
@@ -122,4 +124,94 @@ test "a finish before the outage says so, and is still a pass" {
     == "The outage never came, since you made 1 write."
   expect closing_begins(Choice { ..redone, trap: :already_written }, ["done"])
     == "The outage never came, since you made 0 writes."
+}
+
+fn offered(choice: Choice, lines: [Str]) -> Text {
+  command = after(choice, lines).closing().lines().last() else panic("a closing has a line")
+  command.trim_prefix("  recover play ")
+}
+
+test "a closing moves an outage that has struck to the first write of its sort" {
+  expect offered(Choice { trap: :lost_write, seed: 7, outage: 2 }, ["redo 4", "redo 1", "redo 2"])
+    == "lost-write 7 --keep jumped-stamp --outage 1"
+  expect offered(Choice { trap: :torn_page, seed: 7, outage: 2 }, ["redo 11", "redo 12", "redo 12"])
+    == "torn-page 7 --keep trusted-torn-page --outage 1"
+
+  small = Choice { trap: :torn_commit, seed: 3, scale: :small(none), outage: 1 }
+  expect offered(small, ["undo 1", "undo 1", "done"]) == "torn-commit 3 --outage 5"
+  expect offered(Choice { ..small, outage: 2 }, ["undo 1", "redo 3", "done"])
+    == "torn-commit 3 --outage 6"
+}
+
+test "an outage that hasn't struck is dropped, unless the offer is to start again" {
+  small = Choice { trap: :torn_commit, seed: 3, scale: :small(none), outage: 3 }
+  expect offered(small, ["undo 1", "done"]) == "torn-commit 3"
+  expect offered(small, ["undo 1"]) == "torn-commit 3 --small --outage 3"
+  expect offered(Choice { trap: :lost_write, seed: 7, outage: 2 }, ["redo 4"])
+    == "lost-write 7 --keep jumped-stamp"
+}
+
+test "an outage is dropped if the other exercise has no write of its sort" {
+  var sitting = after(Choice { trap: :uncommitted, seed: 2, outage: 1 }, ["redo 3"])
+  expect sitting.respond("shrink").lines()[2] == "Exercise uncommitted 2 --small"
+}
+
+test "after shrinking, writes count from 1 and the student meets the outage again" {
+  var sitting = after(Choice { trap: :uncommitted, seed: 2, outage: 8 }, [
+    "redo 3", "redo 4", "redo 5", "redo 7", "redo 8", "redo 9", "undo 5", "undo 5",
+  ])
+  expect sitting.respond("shrink")
+    .contains("\nExercise uncommitted 2 --keep double-undo --outage 2\n")
+  expect lose_power(edit sitting, "undo 1").last()
+    == "  2  ok        T1   compensation  A     Camila +40, undoes 1"
+  finish(edit sitting, ["redo 2"])
+  expect sitting.closing()
+    == "No mistakes. Now try the full exercise:\n  recover play uncommitted 2 --outage 8\n"
+}
+
+// A letter for each write of the worked solution: r for a redo's, c for a compensation, and p for
+// an undo's page.
+fn written_by_the_book(choice: Choice) -> Text {
+  var letters = ""
+  for advice in tutor.worked_solution(choice.crashed_disk()) {
+    if advice.step is :redo(_) { letters.add("r") }
+    if advice.step is :undo(_) { letters.add("cp") }
+  }
+
+  letters
+}
+
+fn moved(sort: u8, choice: Choice) -> Text {
+  at = written_by_the_book(choice).find(sort) else return "{choice}"
+  "{choice} --outage {at + 1}"
+}
+
+fn follow_hints(edit sitting: Session) {
+  while sitting.status == :playing {
+    reply = sitting.respond(sitting.respond("hint").trim_prefix("Try ").cut('.').0)
+    expect reply.starts_with("Safe") or reply.starts_with("Recovered.")
+    expect not reply.contains("Warning") and not reply.contains("lucky")
+  }
+}
+
+test "from any write, an outage moves to the first of its sort, in either direction" (
+  trap: Trap,
+  seed: u64,
+) {
+  set_time_limit(120s)
+  (full, small) = (Choice { trap, seed }, Choice { trap, seed, scale: :small(none) })
+  for at, sort in written_by_the_book(small).bytes {
+    var sitting = Session(Choice { ..small, outage: at + 1 })
+    follow_hints(edit sitting)
+    expect sitting.closing().ends_with("  recover play {moved(sort, full)}\n")
+  }
+
+  for at, sort in written_by_the_book(full).bytes {
+    var sitting = Session(Choice { ..full, outage: at + 1 })
+    for advice in tutor.worked_solution(full.crashed_disk()) {
+      if sitting.respond("{advice.step}").starts_with(power_failed) { break }
+    }
+
+    expect sitting.respond("shrink").contains("\nExercise {moved(sort, small)}\n")
+  }
 }

@@ -23,6 +23,12 @@ pub fn write_cut_short(outage: WriteNumber?, made: Int, step: Step) -> Write? {
   writes_of(step).get((try outage) - made - 1)
 }
 
+// The first write of this sort that the book makes, which is the worked solution's too.
+pub fn first_write(crashed: Database, sort: Write) -> WriteNumber? {
+  writes = recovery.textbook_steps(crashed).flat_map(step => writes_of(step))
+  WriteNumber(1 + try writes.find(sort))
+}
+
 // The disk that's left if the power fails during this write of a safe step.
 pub fn disk_left(before: Database, step: Step, write: Write) -> Database {
   :redo(lsn) | :undo(lsn) = step else panic("no other step writes")

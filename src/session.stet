@@ -1,6 +1,6 @@
 // One sitting at the trainer. It takes a line and returns the reply, and uses no ports.
 import unicode/wrapping
-import ./choice { Choice, spelled }
+import ./choice { Choice, Scale, spelled }
 import ./disk { Database, Lsn }
 import ./explain
 import ./mistakes { Mistake }
@@ -210,7 +210,15 @@ fn Session.report(self) -> Text {
   }
 
   if @choice.scale == :full { return "{praise}\n" }
-  invitation("{praise} Now try the full exercise", Choice { ..@choice, scale: :full })
+  invitation("{praise} Now try the full exercise", @offer(:full))
+}
+
+// This exercise at another scale. An outage that has struck moves to where the student will meet it
+// again, and any other is dropped.
+fn Session.offer(self, scale: Scale) -> Choice {
+  offered = Choice { ..@choice, scale, outage: none }
+  sort = @cut_short else return offered
+  Choice { ..offered, outage: outage.first_write(offered.crashed_disk(), sort) }
 }
 
 fn invitation(words: Str, choice: Choice) -> Text { "{words}:\n  recover play {choice}\n" }
@@ -219,7 +227,7 @@ fn invitation(words: Str, choice: Choice) -> Text { "{words}:\n  recover play {c
 fn Session.smaller(self) -> Session? {
   claim if result is some(smaller) { is_shrunk_from(smaller, self) }
 
-  smaller = Session(Choice { ..@choice, scale: :small(@first_mistake?.mistake) })
+  smaller = Session(@offer(:small(@first_mistake?.mistake)))
   if smaller.database.log.size < @choice.crashed_disk().log.size { smaller } else { none }
 }
 
