@@ -1,5 +1,6 @@
 // A fact-checker. It lists what could truly be said of a record, from the model's reading of the
 // disk's bytes, and an explanation may say nothing else. explain.tests checks the balances.
+import codec
 import random
 import ./choice { Choice, Scale }
 import ./disk { Database }
@@ -9,8 +10,9 @@ import ./model { Model, Row }
 import ./recovery { Step }
 import ./safety
 import ./session { Session }
-import ./skips { can_skip_too_much }
+import ./skips { can_skip_too_much_in }
 import ./traps { Trap }
+import ./tutor
 
 const owners: List<Text> = [
   "Ana", "Beto", "Camila", "Diego", "Elena", "Felipe", "Gloria", "Hugo", "Irene",
@@ -53,9 +55,10 @@ fn Facts.new(plain: Model, lsn: Int) -> Facts {
       plain,
       other => other.kind == 'A' and other.transaction == row.transaction,
     ),
+    // A torn compensation names a page, and a torn commit doesn't.
     torn_commits: numbers_where(
       plain,
-      other => other.kind == '?' and other.transaction == row.transaction,
+      other => other.kind == '?' and other.page < 0 and other.transaction == row.transaction,
     ),
     compensations: numbers_where(plain, other => other.kind == 'R' and other.numbers[1] == lsn),
     images: numbers_where(plain, other => other.kind == 'I' and other.page == row.page),
@@ -306,12 +309,23 @@ fn would_done_make(plain: Model, mistake: Mistake) -> Bool {
   })
 }
 
+// Reads the disk back from the sitting's hex dump.
+fn disk_on_show(edit sitting: Session) -> Database {
+  var bytes = List<u8>()
+  for line in sitting.respond("bytes").lines() {
+    bytes.append(codec.from_hex(line.words().list()[1..17].join("")) else panic("it's in hex"))
+  }
+
+  disk.decode(bytes)
+}
+
 // Room as NOTES.md defines it. Before each of the book's steps, a student tries every step that
 // they haven't taken, on every record that the crash left.
-fn has_room(choice: Choice, mistake: Mistake) -> Bool {
-  if mistake == :skipped_all { return can_skip_too_much(choice) }
+fn has_room(take sitting: Session, mistake: Mistake) -> Bool {
+  var database = disk_on_show(edit sitting)
+  if mistake == :skipped_all { return can_skip_too_much_in(sitting, database) }
 
-  var database = choice.crashed_disk(), sitting = Session(choice), untried: List<Step> = [:done]
+  var untried: List<Step> = [:done]
   for lsn in 1..=database.log.size { untried.extend([:redo(lsn), :skip(lsn), :undo(lsn)]) }
   for next in recovery.textbook_steps(database) + [Step.done] {
     if would_done_make(model.read(database.encode(), []), mistake) { return true }
@@ -335,10 +349,40 @@ test "an exercise says that it couldn't keep a mistake exactly when it has no ro
   set_time_limit(120s)
   choice = Choice { trap: each(Trap.all), seed, scale }
   opening = Session(choice).opening()
-  if scale is :small(some(mistake)) and not has_room(choice, mistake) {
+  if scale is :small(some(mistake)) and not has_room(Session(choice), mistake) {
     name = mistake.name.replace("_", "-")
     expect opening.lines()[1] == "This exercise has the trap, but I couldn't keep {name} in it."
   } else {
     expect not opening.contains("couldn't keep")
+  }
+}
+
+// The sitting just after the outage, for a student who follows the worked solution, if it comes.
+fn after_the_outage(choice: Choice) -> Session? {
+  var sitting = Session(choice)
+  for advice in tutor.worked_solution(choice.crashed_disk()) {
+    if sitting.respond("{advice.step}").contains("the power failed") { return sitting }
+  }
+
+  none
+}
+
+test "with an outage, a mistake is also kept if there's room for it on the disk that's left" (
+  trap: Trap,
+  seed: u64,
+  mistake: Mistake,
+) {
+  set_time_limit(120s)
+  choice = Choice { trap, seed, scale: :small(mistake) }
+  had_room = has_room(Session(choice), mistake)
+  for number in 1..=99 {
+    interrupted = Choice { ..choice, outage: number }
+    is_kept = not Session(interrupted).opening().contains("couldn't keep")
+    sitting = after_the_outage(interrupted) else {
+      expect is_kept == had_room
+      break
+    }
+
+    expect is_kept == (had_room or has_room(sitting, mistake))
   }
 }

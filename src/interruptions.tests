@@ -160,13 +160,25 @@ test "after shrinking, writes count from 1 and the student meets the outage agai
   var sitting = after(Choice { trap: :uncommitted, seed: 2, outage: 8 }, [
     "redo 3", "redo 4", "redo 5", "redo 7", "redo 8", "redo 9", "undo 5", "undo 5",
   ])
-  expect sitting.respond("shrink")
-    .contains("\nExercise uncommitted 2 --keep double-undo --outage 2\n")
+  expect sitting.respond("shrink").lines().first_items(5) == [
+    "Shrunk to 1 record, with the same trap. It still has room for a step that takes",
+    "back a change twice, as yours did.",
+    "",
+    "Exercise uncommitted 2 --keep double-undo --outage 2",
+    "The power failed, and this is what the disk holds. The trap: a page holds a",
+  ]
+
   expect lose_power(edit sitting, "undo 1").last()
     == "  2  ok        T1   compensation  A     Camila +40, undoes 1"
   finish(edit sitting, ["redo 2"])
   expect sitting.closing()
     == "No mistakes. Now try the full exercise:\n  recover play uncommitted 2 --outage 8\n"
+}
+
+test "a mistake is kept only by an outage that leaves room for it" {
+  number = each(1, 2, 3)
+  choice = Choice { trap: :uncommitted, seed: 2, scale: :small(:double_undo), outage: number }
+  expect Session(choice).opening().contains("couldn't keep") == (number != 2)
 }
 
 // A letter for each write of the worked solution: r for a redo's, c for a compensation, and p for

@@ -91,7 +91,7 @@ pub spec fn Session.can_still_pass(self) -> Bool { @first_mistake is none and no
 
 pub fn Session.opening(self) -> Text {
   var heading = "Exercise {@choice}\n"
-  if @choice.scale is :small(some(mistake)) and not mistakes.invites(@database, mistake) {
+  if @choice.scale is :small(some(mistake)) and not @has_room_for(mistake) {
     heading.add("This exercise has the trap, but I couldn't keep {spelled(mistake.name)} in it.\n")
   }
 
@@ -101,6 +101,14 @@ pub fn Session.opening(self) -> Text {
     )
     + "\n{@evidence()}\n"
     + "Type redo N, skip N or undo N for a record, and then done. New here? Type help.\n"
+}
+
+// Whether a fresh sitting has room for the mistake, before the worked solution's outage or after
+// it.
+fn Session.has_room_for(self, mistake: Mistake) -> Bool {
+  mistakes.invites(@database, mistake)
+    or (tutor.interruption(@database, @choice.outage) is some(interruption)
+      and mistakes.invites(interruption.left, mistake))
 }
 
 // A sitting that has ended takes no more lines.
@@ -252,7 +260,7 @@ fn Session.shrink(edit self) -> Text {
   smaller = @smaller() else return "I can't shrink this exercise any further.\n"
   records = smaller.database.log.size.with_noun("record", "records")
   var news = "Shrunk to {records}, with the same trap."
-  if @first_mistake is some(first) and mistakes.invites(smaller.database, first.mistake) {
+  if @first_mistake is some(first) and smaller.has_room_for(first.mistake) {
     news.add(" It still has room for a step that {first.mistake.title}, as yours did.")
   }
 

@@ -1,7 +1,7 @@
 // Skips add up over a sitting. These tests go by what's typed and what's printed, and nothing else.
 import random { Rng }
 import ./choice { Choice }
-import ./disk
+import ./disk { Database }
 import ./exercise
 import ./model { Model }
 import ./recovery
@@ -137,10 +137,13 @@ test "the help page says that skips add up, and that a redo takes one back" {
   expect page.contains("Skips add up") and page.contains("A redo takes its record's skip back.")
 }
 
+fn can_skip_too_much(choice: Choice) -> Bool {
+  can_skip_too_much_in(Session(choice), choice.crashed_disk())
+}
+
 // Before each of the textbook's redos, a student tries to skip all that they haven't redone.
-pub fn can_skip_too_much(choice: Choice) -> Bool {
-  crashed = choice.crashed_disk()
-  var sitting = Session(choice), undecided = List.filled_by(crashed.log.size, index => index + 1)
+pub fn can_skip_too_much_in(take sitting: Session, crashed: Database) -> Bool {
+  var undecided = List.filled_by(crashed.log.size, index => index + 1)
   for step in recovery.textbook_steps(crashed) {
     :redo(redone) = step else break
     var skipper = copy sitting
