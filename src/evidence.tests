@@ -7,6 +7,7 @@ import ./disk { Database }
 import ./explain
 import ./mistakes { Mistake }
 import ./model { Model, Row }
+import ./outage { after_any_outage }
 import ./recovery { Step }
 import ./safety
 import ./session { Session }
@@ -231,6 +232,7 @@ test "each mistake's name, and all that's said of it or of a safe skip, is true 
   history = choice.history()
   owed = disk.accounts().map(account => history.committed_balance(account))
   var database = choice.crashed_disk(), rng = random.new(seed)
+  if each(false, true) { database = after_any_outage(database, edit rng) }
   for _ in 0..6 {
     plain = model.read(database.encode(), owed)
     var steps: List<Step> = [:done], moves = List<Step>()

@@ -1,5 +1,6 @@
 import random
 import ./exercise
+import ./outage { after_any_outage }
 import ./samples { ana, beto, crashed, update }
 import ./shrink
 import ./traps { Trap }
@@ -141,10 +142,23 @@ fn every_step(database: Database) -> List<Step> {
   steps.filter(step => safety.applies(database, step))
 }
 
+// The step would keep a page that's torn, though its balances are right. Only an outage leaves one.
+fn only_keeps_a_tear(database: Database, step: Step) -> Bool {
+  torn = match step {
+    :done => database.pages.find_where(page => page.is_torn())
+    :skip(lsn) if database.log[lsn - 1] is :image(number, _) => number
+    else => none
+  }
+
+  torn is some(number)
+    and database.pages[number].is_torn()
+    and by_the_book(database).pages[number].balances == database.pages[number].balances
+}
+
 // Returns the harms, having checked that there are some, and that they come true.
-fn checked_harms(database: Database, step: Step) -> List<Harm> {
+fn checked_harms(database: Database, step: Step, had_outage: Bool = false) -> List<Harm> {
   explanation = unsafe_step(database, step)
-  expect not explanation.harms.is_empty()
+  expect explanation.harms.is_empty() == (had_outage and only_keeps_a_tear(database, step))
   ending = played_out(database, step, explanation.premise)
   for harm in explanation.harms {
     expect harm.gets == ending.pages[harm.account.page].balances[harm.account.slot]
@@ -170,6 +184,8 @@ test "every unsafe step has an explanation, and the harm that it foretells comes
   full = exercise.generate(trap, seed)
   history = if each(false, true) { shrink.shrink(full, trap, :double_undo) } else { full }
   var database = exercise.crashed_disk(history), rng = random.new(seed)
+  had_outage = each(false, true)
+  if had_outage { database = after_any_outage(database, edit rng) }
   for _ in 0..8 {
     var moves = List<Step>()
     for step in every_step(database) {
@@ -178,7 +194,7 @@ test "every unsafe step has an explanation, and the harm that it foretells comes
         continue
       }
 
-      for harm in checked_harms(database, step) {
+      for harm in checked_harms(database, step, had_outage) {
         expect harm.owed == history.committed_balance(harm.account)
       }
     }

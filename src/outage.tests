@@ -1,5 +1,5 @@
 import codec
-import random
+import random { Rng }
 import ./choice { Choice, Scale }
 import ./model
 import ./samples { ana, crashed, update }
@@ -50,10 +50,22 @@ test "such a page is whole if its old checksum fits the new balances" {
   expect disk_left(torn, :redo(1), :redo_page) == with_an_image()
 }
 
-pub fn safe_writing_steps(database: Database) -> List<Step> {
+fn safe_writing_steps(database: Database) -> List<Step> {
   var steps = List<Step>()
   for lsn in 1..=database.log.size { steps.extend([:redo(lsn), :undo(lsn)]) }
   steps.filter(step => safety.applies(database, step) and safety.is_safe(database, step))
+}
+
+// A student takes some safe steps, and the power fails during any write of the last.
+pub fn after_any_outage(take database: Database, edit rng: Rng) -> Database {
+  loop {
+    step = rng.choice(safe_writing_steps(database)) else return database
+    if rng.below(4) == 0 {
+      return disk_left(database, step, rng.choice(writes_of(step)) else panic("the step writes"))
+    }
+
+    recovery.apply(edit database, step)
+  }
 }
 
 test "an outage in any write of any safe step leaves the model's disk, and loses nothing" (
