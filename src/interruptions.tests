@@ -1,6 +1,7 @@
 // Sittings in which the power fails again. These tests go by what's typed and what's printed, and
 // nothing else.
-import ./choice { Choice }
+import random
+import ./choice { Choice, Scale }
 import ./session { Session }
 import ./traps { Trap }
 import ./tutor
@@ -226,4 +227,18 @@ test "from any write, an outage moves to the first of its sort, in either direct
 
     expect sitting.respond("shrink").contains("\nExercise {moved(sort, small)}\n")
   }
+}
+
+test "hints finish with no mistake or warning, whether the outage is behind or ahead" (
+  seed: u64,
+  scale: Scale,
+) {
+  set_time_limit(120s)
+  var rng = random.new(seed)
+  var sitting = Session(Choice { trap: each(Trap.all), seed, scale, outage: 1 + rng.below(12) })
+  for _ in 0..rng.below(200) {
+    _ = sitting.respond("{["redo", "skip", "undo"][rng.below(3)]} {1 + rng.below(24)}")
+  }
+
+  follow_hints(edit sitting)
 }

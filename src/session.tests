@@ -1,3 +1,4 @@
+import random
 import ./exercise
 import ./samples
 import ./shrink
@@ -230,6 +231,40 @@ test "the screen is enough to solve any exercise, in an order that isn't the tex
 
   full = exercise.generate(trap, seed)
   history = if scale is :small(mistake) { shrink.shrink(full, trap, mistake) } else { full }
+  for account in disk.accounts() {
+    expect last_screen.contains("{account.name()} {history.committed_balance(account)}")
+  }
+}
+
+test "after an outage anywhere, the screen is enough to reach the balances that were owed" (
+  seed: u64,
+  scale: Scale,
+) {
+  set_time_limit(120s)
+  var rng = random.new(seed)
+  choice = Choice {
+    trap: each(Trap.all),
+    seed,
+    scale,
+    outage: outage.WriteNumber(1 + rng.below(12)),
+  }
+
+  var session = Session(choice), screen = session.opening()
+
+  // The student stumbles on safe steps in any order, until the power fails.
+  for _ in 0..1000 {
+    verb = if rng.below(2) == 0 { "redo" } else { "undo" }
+    screen = session.respond("{verb} {1 + rng.below(session.database.log.size)}")
+    expect screen.lines().all(line => line.size <= 80)
+    if screen.contains("the power failed during") { break }
+  }
+
+  if not screen.contains("the power failed during") { return }
+  for line in steps_from_screen(screen) { expect session.respond(line).starts_with("Safe. ") }
+  last_screen = session.respond("done")
+  expect last_screen.starts_with("Recovered.") and not last_screen.contains("Warning")
+
+  history = Choice { ..choice, outage: none }.history()
   for account in disk.accounts() {
     expect last_screen.contains("{account.name()} {history.committed_balance(account)}")
   }

@@ -4,6 +4,7 @@ import ./choice { Choice }
 import ./disk { Database }
 import ./exercise
 import ./model { Model }
+import ./outage { WriteNumber }
 import ./recovery
 import ./session { Session }
 import ./traps { Trap }
@@ -180,12 +181,32 @@ test "an exercise that keeps skipped-all has room for it if the full one does" (
 }
 
 // A sitting, beside the model's disk and the skips that ought to stand, in ascending order.
-data Walk { sitting: Session, plain: Model, standing: List<Int> = [] }
+data Walk {
+  sitting: Session,
+  plain: Model,
+  standing: List<Int> = [],
+  writes_to_outage: Int?,  // This counts the write that's cut short, and goes on down from there.
+}
 
-fn Walk.new(trap: Trap, seed: u64) -> Walk {
+fn Walk.new(trap: Trap, seed: u64, outage: Int? = none) -> Walk {
   history = exercise.generate(trap, seed)
   owed = disk.accounts().map(account => history.committed_balance(account))
-  Walk { sitting: Session(Choice { trap, seed }), plain: model.read(history.crash(), owed) }
+  Walk {
+    sitting: Session(Choice { trap, seed, outage: outage.map(number => WriteNumber(number)) }),
+    plain: model.read(history.crash(), owed),
+    writes_to_outage: outage,
+  }
+}
+
+// Counts a write, and returns whether the power fails during it.
+fn Walk.fails_in_next_write(edit self) -> Bool {
+  @writes_to_outage = @writes_to_outage.map(count => count - 1)
+  @writes_to_outage == 0
+}
+
+fn Walk.start_again(edit self, reply: Str) {
+  expect reply.starts_with("Safe, but the power failed") and not reply.contains("<-")
+  @standing.clear()
 }
 
 fn Walk.reply_to(edit self, line: Str) -> Text { @sitting.respond(line).words().list().join(" ") }
@@ -198,7 +219,15 @@ fn Walk.skip(edit self, lsn: Int) {
     expect reply.contains("no way to recover") == model.can_skip(@plain, lsn)
     if model.can_skip(@plain, lsn) {
       expect reply.contains("one of records {listed(@fewest_to_blame(page, lsn))}, and")
-      expect reply.contains("As the page stands, {@wrong_now(page).join(", and ")}. The disk")
+      wrong = @wrong_now(page)
+      ending: Text = if wrong.is_empty() {
+        "skip them all."
+      } else {
+        "As the page stands, {wrong.join(", and ")}."
+      }
+
+      expect reply.contains("{ending} The disk")
+      expect not wrong.is_empty() or (@writes_to_outage is some(count) and count <= 0)
     }
   } else {
     expect reply.starts_with("Safe.")
@@ -235,6 +264,11 @@ fn Walk.fewest_to_blame(self, page: Int, lsn: Int) -> List<Int> {
 fn Walk.redo(edit self, lsn: Int) {
   reply = @reply_to("redo {lsn}")
   next = model.safe_redo(@plain, lsn)
+  if next is not none and @fails_in_next_write() {
+    @plain.cut_redo(lsn)
+    return @start_again(reply)
+  }
+
   expect reply.starts_with("Safe.") == (next is not none)
   @plain = next else return
   @standing.retain(other => other != lsn)
@@ -253,6 +287,16 @@ fn Walk.redo(edit self, lsn: Int) {
 fn Walk.undo(edit self, lsn: Int) {
   reply = @reply_to("undo {lsn}")
   next = model.safe_undo(@plain, lsn)
+  if next is not none and @fails_in_next_write() {
+    @plain.cut_compensation(lsn)
+    return @start_again(reply)
+  }
+
+  if next is not none and @fails_in_next_write() {
+    @plain.cut_undo_page(lsn)
+    return @start_again(reply)
+  }
+
   expect reply.starts_with("Safe.") == (next is not none) and not reply.contains("Decide again")
   @plain = next else return
 }
@@ -291,6 +335,20 @@ test "every reply is the model's, and no page ever needs a record whose skip sta
   for _ in 0..50 {
     walk.take_any_step(edit rng)
     for page in 0..3 { expect model.can_make_right(walk.plain, page, walk.standing) }
+  }
+
+  expect walk.reply_to("done").starts_with("Recovered.") == walk.plain.is_right()
+}
+
+test "the same holds through an outage, which ends every skip" (seed: u64) {
+  set_time_limit(120s)
+  var rng = random.new(seed)
+  var walk = Walk(each(Trap.all), seed, 1 + rng.below(12))
+  for _ in 0..120 {
+    walk.take_any_step(edit rng)
+    for page in 0..3 { expect model.can_make_right(walk.plain, page, walk.standing) }
+    written = walk.marked("redone") + walk.marked("undone")
+    expect walk.marked("skipped") == walk.standing.filter(lsn => not written.has(lsn))
   }
 
   expect walk.reply_to("done").starts_with("Recovered.") == walk.plain.is_right()
