@@ -23,6 +23,21 @@ Reading the evidence
   A BAD checksum means that the crash cut the write short. Such a record counts
     for nothing, and such a page is part old and part new.
 
+Outages
+  With --outage N, the power fails once more, during your Nth write. An
+  accepted redo is one write. An accepted undo is two: its compensation, and
+  then its page. Nothing else writes. A compensation that's cut short stays in
+  the log, torn. A page that's cut short may be torn if it has an image, even
+  with the right balances, and is otherwise left as it was. The step counts as
+  safe, but your marks and skips are forgotten: start again from the evidence.
+  An undo is logged first so that the log shows how far it got.
+
+The warning after done
+  If an uncommitted update never reached its page, done may be accepted without
+  its compensation. But after a new write to that page and another crash,
+  recovery would undo it and spoil a balance, so done warns you. A warning
+  isn't a mistake. To avoid it, redo the update and then undo it.
+
 Other commands
   show      the pages and the log, as they are now
   bytes     the whole disk in hex; bytes A or bytes 7 explains a page or record

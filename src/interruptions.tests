@@ -242,3 +242,10 @@ test "hints finish with no mistake or warning, whether the outage is behind or a
 
   follow_hints(edit sitting)
 }
+
+test "the help page explains outages, and the warning after done" {
+  var sitting = Session(Choice { trap: :lost_write, seed: 7 })
+  page = sitting.respond("help").words().list().join(" ")
+  expect page.contains("With --outage N, the power fails once more, during your Nth write.")
+  expect page.contains("so done warns you. A warning isn't a mistake.")
+}
