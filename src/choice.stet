@@ -21,6 +21,10 @@ pub fn Choice.crashed_disk(self) -> Database uses nothing {
   exercise.crashed_disk(@history())
 }
 
+pub proof fn outage_changes_no_crashed_disk(choice: Choice) {
+  claim choice.crashed_disk() == Choice { ..choice, outage: none }.crashed_disk()
+}
+
 // What happened before the crash, which the student never sees.
 pub fn Choice.history(self) -> History uses nothing {
   claim exercise.is_fair(result, @trap)

@@ -1,8 +1,9 @@
 // A second power failure, during one of the writes that a recovery makes.
-import ./disk { Database, Lsn, Page, PageNumber, Record }
+import ./disk { Account, Database, Lsn, Page, PageNumber, Record }
 import ./mistakes { page_of }
 import ./recovery { Step }
 import ./safety
+import ./textbook { outcome }
 
 // The write during which the power fails. The first is 1.
 pub type WriteNumber = Int where 1 <= it <= 99
@@ -20,6 +21,13 @@ pub fn writes_of(step: Step) -> List<Write> {
 
 // The step's write that the outage cuts short, if any, given how many were made before the step.
 pub fn write_cut_short(outage: WriteNumber?, made: Int, step: Step) -> Write? {
+  claim result == match (step, outage) {
+    (:redo(_), some(number)) if number == made + 1 => some(Write.redo_page)
+    (:undo(_), some(number)) if number == made + 1 => some(Write.compensation)
+    (:undo(_), some(number)) if number == made + 2 => some(Write.undo_page)
+    else => none
+  }
+
   writes_of(step).get((try outage) - made - 1)
 }
 
@@ -31,6 +39,26 @@ pub fn first_write(crashed: Database, sort: Write) -> WriteNumber? {
 
 // The disk that's left if the power fails during this write of a safe step.
 pub fn disk_left(before: Database, step: Step, write: Write) -> Database {
+  // It changes nothing that's owed.
+  claim every account: Account { outcome(result, account) == outcome(before, account) }
+
+  // It loses no record, and moves no stamp.
+  claim before.log.is_prefix_of(result.log)
+  claim every number: PageNumber { result.pages[number].stamp == before.pages[number].stamp }
+
+  // A compensation is left torn, and its page isn't written.
+  claim if write == :compensation {
+    result.pages == before.pages and result.log.last() is some(:torn(_))
+  }
+
+  // The only page that it can touch is the step's own, and only if an image could mend that.
+  claim every number: PageNumber {
+    result.pages[number] == before.pages[number]
+      or (step is :redo(lsn) | :undo(lsn)
+        and before.log[lsn - 1].page() == number
+        and any record in before.log { record is :image(pictured, _) and pictured == number })
+  }
+
   :redo(lsn) | :undo(lsn) = step else panic("no other step writes")
   var after = copy before
   recovery.apply(edit after, step)
@@ -63,6 +91,8 @@ fn torn_record(lsn: Lsn, record: Record) -> Record {
 // All but the first sector, which has the stamp and the checksum, reach the disk. The page is still
 // whole if the new balances are those that the old checksum was made for.
 fn torn_page(number: PageNumber, stored: Page, fresh: Page) -> Page {
+  claim result.stamp == stored.stamp and result.balances == fresh.balances
+
   var bytes = disk.encode_page(number, fresh)
   bytes[..disk.sector_size].copy_from(disk.encode_page(number, stored)[..disk.sector_size])
   disk.decode_page(bytes)

@@ -11,7 +11,7 @@ import ./request
 import ./safety
 import ./textbook
 import ./tutor
-import ./verdicts { Verdict, are_all_safe, end_with_done, is_first_unsafe }
+import ./verdicts { Verdict, are_all_safe, end_with_done, is_first_unsafe, writes_in }
 import ./view
 
 const help_page: Str = embed "help.txt"
@@ -68,6 +68,10 @@ pub type Session {
     some(first) => is_first_unsafe(@verdicts, first.number, first.step)
     none => are_all_safe(@verdicts)
   }
+
+  // The power has failed exactly if the accepted steps have got as far as the outage's write.
+  claim @writes == writes_in(@verdicts)
+  claim (@cut_short is not none) == (@choice.outage is some(number) and number <= @writes)
 
 pub fn Session.new(choice: Choice) -> Session {
   claim result.choice == choice and result.database == choice.crashed_disk()
@@ -165,20 +169,35 @@ spec fn has_same_work(before: Session, after: Session) -> Bool {
     and after.skips == before.skips
     and after.verdicts == before.verdicts
     and after.first_mistake == before.first_mistake
+    and after.cut_short == before.cut_short
     and after.has_shrunk == before.has_shrunk
 }
 
 // The judge's verdict is added to the others, unless the step was a slip of the finger. A refused
-// step changes neither the disk nor the skips, and an accepted one leaves them as the judge does.
+// step changes neither the disk nor the skips, and an accepted one leaves them as the judge does,
+// unless the outage cuts it short.
 spec fn has_judged(before: Session, after: Session, step: Step) -> Bool {
   if not safety.applies(before.database, step) { return has_same_work(before, after) }
+  cut_short = outage.write_cut_short(before.choice.outage, before.writes, step)
   if safety.is_safe(before.database, step, before.skips) returns is_safe {
     after.verdicts == before.verdicts + [Verdict { step, is_safe }]
       and after.choice == before.choice
       and after.has_shrunk == before.has_shrunk
       and (is_safe or (after.database == before.database and after.skips == before.skips))
-      and is_as_judge_left_it(before, after, step)
+      and if is_safe and cut_short is some(write) {
+        is_as_outage_left_it(before, after, step, write)
+      } else {
+        after.cut_short == before.cut_short and is_as_judge_left_it(before, after, step)
+      }
   }
+}
+
+spec fn is_as_outage_left_it(before: Session, after: Session, step: Step, write: Write) -> Bool {
+  before.cut_short is none
+    and after.cut_short == write
+    and after.skips.is_empty()
+    and after.marks.is_empty()
+    and if outage.disk_left(before.database, step, write) returns left { after.database == left }
 }
 
 spec fn is_as_judge_left_it(before: Session, after: Session, step: Step) -> Bool {
@@ -240,9 +259,12 @@ fn Session.smaller(self) -> Session? {
 }
 
 // It's a fresh sitting at the same trap and seed, which keeps the first mistake and has a shorter
-// log.
+// log. It has no outage unless one has struck.
 spec fn is_shrunk_from(smaller: Session, larger: Session) -> Bool {
-  smaller.choice == Choice { ..larger.choice, scale: :small(larger.first_mistake?.mistake) }
+  smaller.choice.trap == larger.choice.trap
+    and smaller.choice.seed == larger.choice.seed
+    and smaller.choice.scale == :small(larger.first_mistake?.mistake)
+    and (smaller.choice.outage is none or larger.cut_short is not none)
     and smaller.verdicts.is_empty()
     and smaller.skips.is_empty()
     and larger.choice.trap.is_in(smaller.database)
@@ -297,7 +319,8 @@ fn Session.decide(edit self, step: Step) -> Text {
         and mistakes.faults(old @database, step, old @skips).first()?.mistake == first.mistake)
   }
 
-  // The reply says so when the step is refused, and when it ends the sitting.
+  // The reply says so when the step is cut short, when it's refused, and when it ends the sitting.
+  claim if @cut_short != old @cut_short { result.starts_with(power_failed) }
   claim if @unsafe_decisions > old @unsafe_decisions { result.starts_with("UNSAFE: ") }
   claim if @status == :finished { result.starts_with("Recovered. ") }
   claim if @status == :finished {
@@ -329,6 +352,7 @@ fn Session.decide(edit self, step: Step) -> Text {
     @cut_short = write
     @skips.clear()
     @marks.clear()
+    proof progress.starts_with_no_dead_end(@database)
     return "{power_failed}\n{@evidence()}"
   }
 
