@@ -250,6 +250,7 @@ fn can_finish_without(database: Database, number: PageNumber, skipped: [Lsn]) ->
 
   var trial = copy database, reached: List<Page> = [database.pages[number]], next = 0
   while reached.get(next) is some(page) {
+    // The search only ever changes this one page.
     invariant every other: PageNumber {
       other == number or trial.pages[other] == database.pages[other]
     }
