@@ -26,6 +26,19 @@ for trap in $("$PROGRAM" list | cut -d ' ' -f 1); do
   done
 done
 
+# So does each worked solution with an outage, whether that comes early, late or never.
+for trap in $("$PROGRAM" list | cut -d ' ' -f 1); do
+  for write in $(seq 1 20) 99; do
+    "$PROGRAM" solve "$trap" 7 --outage "$write" > steps
+    "$PROGRAM" play "$trap" 7 --outage "$write" < steps > out
+    if grep -q '^# The power failed' steps; then
+      grep -q '^Safe, but the power failed' out
+    else
+      grep -q '^The outage never came' out
+    fi
+  done
+done
+
 # A long sitting, after a line of 10 MB that isn't text.
 {
   head -c 10000000 /dev/zero | tr '\0' '\377'
@@ -34,4 +47,13 @@ done
   "$PROGRAM" solve perfect-storm 3
 } > steps
 "$PROGRAM" play perfect-storm 3 < steps > out
+test "$(tail -n 1 out)" = 'No mistakes.'
+
+# A long sitting that winds a page back over and over, and loses power in the last write allowed.
+{
+  yes 'redo 11' | head -n 50000
+  "$PROGRAM" solve torn-page 7
+} > steps
+"$PROGRAM" play torn-page 7 --outage 99 < steps > out
+test "$(grep -c '^Safe, but the power failed' out)" = 1
 test "$(tail -n 1 out)" = 'No mistakes.'
