@@ -21,7 +21,7 @@ type Command =
 data Options {
   small: Bool,           // shrink the exercise to the records that make its trap
   keep: Mistake?,        // shrink it, but keep room for this mistake too
-  outage: WriteNumber?,  // let the power fail again during write N, from 1 to 99
+  outage: WriteNumber?,  // let the power fail again during write N
 }
 
 Command is cli.Cli
