@@ -11,6 +11,7 @@ A terminal trainer for learning how a database's log works. It crashes a tiny si
     recover play torn-page 7                    # seed 7, which is the same for everyone
     recover play torn-page 7 --small            # the same trap in a few records
     recover play torn-page 7 --keep double-redo # small, keeping any room for that mistake
+    recover play torn-page 7 --outage 2         # the power fails again, during write 2
     recover solve torn-page 7                   # a worked solution
     recover solve torn-page 7 | recover play torn-page 7
     recover dump torn-page 7 | od -A x -t x1z   # the disk's raw bytes
@@ -43,7 +44,9 @@ There's no answer key. A step is **safe** if the power could fail again during i
 
 Skips add up. One is refused if its page can't be made right without redoing that record or one whose skip stands. A redo takes its own record's skip back, and may reopen later ones on its page, which its reply lists after "Decide again".
 
-A shrunken exercise always has its trap, but may have no room for the mistake that it was to keep, and then says so under its title. A mistake that you made off the book's path may not be kept. When `shrink` says that it can't go any further, a shorter exercise may still exist.
+With `--outage N`, from 1 to 99, the power really does fail again, once, during your Nth write. A redo is one write, and an undo is two: its compensation, and then its page. The outage may leave a torn compensation, or tear a page that has an image. Your marks and skips are forgotten, and you go on from the disk that's left. `solve` takes the option too, and it never changes the disk that an exercise starts with. An outage that has struck follows you to the smaller or the full exercise, at the first write of the same sort, if there is one.
+
+A shrunken exercise always has its trap, but may have no room for the mistake that it was to keep, and then says so under its title. Room on the disk that an outage leaves in the worked solution counts too. A mistake that you made off the book's path may not be kept. When `shrink` says that it can't go any further, a shorter exercise may still exist.
 
 `play` exits with 0 if the exercise that it began with was finished with no unsafe step, and otherwise with 1, so a teacher can pipe in a student's answers. A wrong command line gives 2, and input or output that fails gives 3. The top of src/disk.stet has the disk's layout.
 
@@ -58,14 +61,19 @@ A shrunken exercise always has its trap, but may have no room for the mistake th
 - An accepted skip stands until its record is redone. Only the redo of an earlier record of its page can end it sooner.
 - Skips never change the verdict on a redo, an undo or `done`.
 
-**Proved,** of every sitting:
+**Proved,** of every sitting, with or without an outage:
 - No page is ever stamped beyond its log, which the claims on undos and skips rely on.
-- Every page can be made right without redoing a record whose skip stands: at the start, and after each skip, redo and undo.
-- It's finished only when every page is whole, and every account holds its opening balance plus its committed changes. This and the one before rest on the check of each exercise, below.
+- Every page can be made right without redoing a record whose skip stands: at the start, and after each skip, redo, undo and outage.
+- It's finished only when every page is whole, and every account holds its opening balance plus its committed changes. This and the one before rest on the checks of each exercise and each outage, below.
 - If a new write and another crash would spoil a balance, an accepted `done` ends with the warning's last line, "By the book, …". A new write here is one update, by a new transaction that commits, which reaches its page.
-- Each step gets the judge's verdict once, and the sitting goes on from the disk and the skips that the judge leaves. A refusal's reply begins with `UNSAFE:`. The count of unsafe steps and the first mistake follow from those verdicts, since the last `shrink` if there was one.
+- Each step gets the judge's verdict once, and the sitting goes on from the disk and the skips that the judge leaves, unless the outage cuts that step short. A refusal's reply begins with `UNSAFE:`. The count of unsafe steps and the first mistake follow from those verdicts, since the last `shrink` if there was one.
+- The power fails once, in the accepted step that makes write N, counting from the last `shrink` if there was one. The reply begins "Safe, but the power failed", and no skip or mark is left.
 - Unless input or output fails, `play` exits with 0 exactly when every verdict was safe, the last was on `done`, and the exercise wasn't shrunk. Otherwise it exits with 1.
 - `shrink` either changes nothing, or starts again with the same trap and a shorter log than the current exercise began with.
+
+**Proved,** of an outage:
+- It loses no record and moves no stamp. If it comes during a compensation, the log ends with a torn record, and no page changes. The only page that it can change is the step's own, and only if that has an image.
+- `--outage` never changes the disk that an exercise starts with.
 
 It's also proved that a whole page or record reads back from its bytes as it was written, and that the step chosen for a hint is `done` exactly when that would be accepted with nothing to warn of.
 
@@ -73,21 +81,24 @@ It's also proved that a whole page or record reads back from its bytes as it was
 - They cover calls that return. That nothing panics, overflows or runs forever is only tested.
 - "Recover" means the formula in src/textbook.stet. "Can be made right" means safe redos and then undos, as src/plans.stet defines it. That these are the right definitions, and that no other order does better, is tested against the model below.
 - They begin once a line is taken for a step. Parsing is only tested, and so is telling a step from a slip like `redo 99`, which gets no verdict.
-- Of the replies, they cover just the first word of a refusal or a finish, the last line of a warning, and the words with which `shrink` declines. The other words, and printing them, are only tested.
+- Of the replies, they cover just the first word of a refusal or a finish, the first line after an outage, the last line of a warning, and the words with which `shrink` declines. The other words, and printing them, are only tested.
 
 **Checked on every call,** with a proof that the check can't be bypassed:
 - An accepted step leaves unchanged what the disk would recover to.
+- So does an outage. If it didn't, the program would panic. That it never does is only tested.
 - Each exercise, full or shrunken, has its trap, and its bytes alone recover to the opening balances plus the committed changes. A full one has a change to redo, and no later trap.
 - A shrunken exercise has a shorter log than the full one, and keeps room for the student's mistake if the full one had it. If it weren't shorter, the program would panic. That it always has a record to spare is only tested.
 - The definitions that those checks use, of the traps, the mistakes and the committed balances, are only tested.
 
 **Only tested:**
 - Every verdict matches that of a separate, slow model that reads the raw bytes and searches every safe order. In random sittings, it also agrees on which skips stand, and which are blamed, reopened and marked.
-- A simulated student who reads only the screen solves the exercises, and students with a blind spot are caught by the matching trap, full or shrunken.
+- The disk that an outage leaves is the model's, for each write of each safe step along random walks. The checks of verdicts and explanations also run after outages.
+- A simulated student who reads only the screen solves the exercises, from the start or after an outage, and students with a blind spot are caught by the matching trap, full or shrunken.
 - The trap that's announced, a mistake's name, and the records and stamps that explain a refusal or a safe skip, are true of the bytes. A student is told that a record has to be redone only if it can't be skipped. The balances that are foretold come true, even for a skipped image or an undo that's cut short.
 - A page is warned of only if a new write and a crash would spoil it, and the records, gains and losses are those that the model then finds.
-- An exercise says that it couldn't keep a mistake exactly when a simulated student who follows the book finds no way to make it.
+- An exercise says that it couldn't keep a mistake exactly when a simulated student who follows the book finds no way to make it, on the crashed disk or the one that the outage leaves.
 - The closing words agree with the replies on the screen.
+- An outage moves to the first write of its sort in the exercise that's offered next, and a finish before it is told that it never came.
 - No exercise has a change of zero, or starts with a lucky way to mend a torn page.
-- Hints and worked solutions reach the end, with no warning.
+- Hints and worked solutions reach the end, with no mistake or warning, wherever the power fails.
 - Seeds give the same bytes as before, for 200 seeds of each trap. The compiler also checks that making an exercise reads no clock, file or outside randomness.
