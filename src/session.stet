@@ -137,6 +137,7 @@ pub fn Session.respond(edit self, line: Str) -> Text {
 
   claim if @unsafe_decisions > old @unsafe_decisions { result.starts_with("UNSAFE: ") }
   claim if @status == :finished and old @status == :playing { result.starts_with("Recovered. ") }
+  claim if @cut_short is not none and old @cut_short is none { result.starts_with(power_failed) }
 
   // Nobody finishes unwarned with a database that a new write and a crash would spoil.
   claim if @status == :finished and old @status == :playing {
