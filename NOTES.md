@@ -1,7 +1,7 @@
 # Notes
 
 ## Open questions about the spec
-None.
+- Should `--trim` do less on a disk with images? By the starting stamps alone, it would hide updates that have to be redone after an image, against rules 1 and 11. So it keeps or brings back just those transactions, as "Other rules" says. Never leaving out an update that follows an image of its page would mean that no row comes back, but would trim fewer of the longest exercises.
 
 ## Rules that must always hold
 1. I can solve every exercise from what the screen shows me.
@@ -15,6 +15,8 @@ None.
 9. Following the hints, from wherever I've got to, or a worked solution with the same options, finishes with no mistake or warning.
 10. I'm told that a mistake couldn't be kept exactly when the disk has no room for it, and nor has the one that the outage leaves in the worked solution.
 11. Wherever the power fails, and in whatever safe order I work, I can finish from the screen alone, with the balances that were owed at the start.
+12. `--trim` changes no disk, verdict, hint or exit code.
+13. Every record is in the log table under its own number, or belongs to a transaction that the line under the table names. No row vanishes while I work.
 
 ## Other rules
 - A safe step has to survive a second crash. So one shortcut is refused although its final balances are right: jumping a page's stamp over an uncommitted change that the page never got. A second recovery would undo that change, and take money that was never paid.
@@ -34,7 +36,11 @@ None.
 - If `done` is accepted before write N, the closing first says that the outage never came, and how many writes were made, even if that's 0. It doesn't affect the exit code.
 - `solve` stops at the step that's cut short, says so in a comment, and goes on with the worked solution of the disk that's left.
 - When `shrink` or a closing offers the smaller or the full exercise, an outage that has struck moves to the first write of its sort in that exercise's worked solution without an outage. The sorts are a redo's write, a compensation and an undo's page. If it hasn't struck since the last `shrink`, or there's no such write, it's dropped. "To start again" keeps N. After shrinking, writes count from 1 again.
-- `--outage` comes last in a title and in a suggested command. Neither is ever broken across lines.
+- With `--trim`, the log table leaves out the updates and the commit of each finished transaction, and the line under it names them, lowest first. A transaction is finished if, on the disk that the exercise starts with, it has a whole commit and none of its updates comes after its page's stamp.
+- It isn't finished if one of its updates is for a torn page and follows an image of that page, whatever the stamp says. An update that comes before all the page's images goes by the stamp, since each image holds it.
+- A transaction comes back into the table, for good, once a step or an outage leaves it unfinished, by winding a page back or tearing it. That step's reply ends with the log table.
+- `--trim` is ignored with `--small` or `--keep`. `shrink` and the offer of a smaller exercise drop it, so the full exercise that's offered after that isn't trimmed.
+- In a title and in a suggested command, `--trim` comes after the seed, and `--outage` comes last. Neither a title nor a command is ever broken across lines.
 - A torn commit or compensation stays in the log, and new compensations go after it, so that record numbers never change meaning.
 - A line that can't be understood, or a step on a record that it can't act on, gets no verdict. A line with no verdict isn't a mistake and doesn't affect the exit code, whether it's typed or piped.
 - A hint says `done` as soon as that would be accepted with no warning. Until then it gives the book's next step.
