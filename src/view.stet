@@ -1,6 +1,7 @@
 // Shows the evidence, as tables or as bytes. It says what's stored, and never what to do about it.
 import unicode
-import ./disk { Account, Balances, Change, Database, Lsn, PageNumber, Record }
+import ./disk { Account, Balances, Change, Database, Lsn, PageNumber, Record, Transaction }
+import ./trimming
 
 pub fn page_name(number: PageNumber) -> Text { "{Char(disk.page_letter(number))}" }
 
@@ -35,16 +36,20 @@ pub fn pages(database: Database) -> Text {
 }
 
 // `marks` has what the student has done with each record so far.
-pub fn log(database: Database, marks: Map<Lsn, Text>) -> Text {
+pub fn log(database: Database, marks: Map<Lsn, Text>, left_out: [Transaction] = []) -> Text {
   var rows: List<List<Text>> = [["#", "checksum", "txn", "record", "page", "contents"]]
-  for index, record in database.log {
-    var row: List<Text> = ["{index + 1}", checksum_word(record is :torn(_))]
+  for lsn in trimming.rows(database.log, left_out) {
+    record = database.log[lsn - 1]
+    var row: List<Text> = ["{lsn}", checksum_word(record is :torn(_))]
     row.append(record_cells(record))
-    if marks.get(index + 1) is some(mark) { row.push("<- {mark}") }
+    if marks.get(lsn) is some(mark) { row.push("<- {mark}") }
     rows.push(row)
   }
 
-  table_text(rows, [:right])
+  text = table_text(rows, [:right])
+  if left_out.is_empty() { return text }
+  names = left_out.map(transaction => "T{transaction}").join(", ")
+  "{text}Left out as finished: {names}.\n"
 }
 
 fn record_cells(record: Record) -> List<Text> {

@@ -14,6 +14,18 @@ test "the tables show each page and record, with the student's marks" {
   ]
 }
 
+test "a trimmed table keeps its numbers, fits its rows, and names what's left out" {
+  var records = List.filled(10, samples.update(1, samples.beto, 160))
+  records[1] = samples.update(2, samples.ana, 40)
+  records.extend([:commit(1), samples.update(3, samples.ana, 10), :commit(3)])
+  database = samples.crashed(12, 550, 1940, records)
+  expect log(database, Map.of_pairs([(1, "skipped"), (2, "redone")]), [1, 3]).lines() == [
+    "  #  checksum  txn  record  page  contents",
+    "  2  ok        T2   update  A     Ana +40   <- redone",
+    "Left out as finished: T1, T3.",
+  ]
+}
+
 test "a torn commit looks like a commit, apart from its checksum" {
   expect log(samples.torn_commit(), Map()).lines()[2] == "  2  BAD       T1   commit"
   expect record_bytes(samples.torn_commit(), 2)

@@ -1,0 +1,40 @@
+// Which rows `--trim` leaves out of the log table.
+import ./disk { Database, Lsn, PageNumber, Record, Transaction }
+import ./recovery
+
+// Lowest first.
+pub fn finished(database: Database) -> List<Transaction> {
+  var found = List<Transaction>()
+  for transaction in 0..=Transaction.max_value() {
+    if is_finished(database, transaction) { found.push(transaction) }
+  }
+
+  found
+}
+
+pub fn is_finished(database: Database, transaction: Transaction) -> Bool {
+  for index, record in database.log {
+    if record is :update(change) and change.transaction == transaction {
+      if not is_on_page(database, index + 1, change.account.page) { return false }
+    }
+  }
+
+  recovery.is_committed(database.log, transaction)
+}
+
+// A torn page is rebuilt from an image, so whatever its stamp says, it may need any later update.
+fn is_on_page(database: Database, lsn: Lsn, number: PageNumber) -> Bool {
+  page = database.pages[number]
+  follows_an_image =
+    database.log[..lsn].any(record => record is :image(pictured, _) and pictured == number)
+  lsn <= page.stamp and not (page.is_torn() and follows_an_image)
+}
+
+// The numbers of the records that stay in the table.
+pub fn rows(log: [Record], left_out: [Transaction]) -> List<Lsn> {
+  recovery.find_all(log, (_, record) => match record {
+    :update(change) => not left_out.has(change.transaction)
+    :commit(transaction) => not left_out.has(transaction)
+    :compensation(_, _) | :abort(_) | :image(_, _) | :torn(_) => true
+  })
+}
