@@ -8,7 +8,11 @@ import ./shrink
 import ./textbook
 import ./traps { Trap }
 
-pub type Scale = full | small(keeping: Mistake?)
+pub type Scale =
+  | full
+  | trimmed  // The full exercise, with its finished transactions left out of the log table.
+  | small(keeping: Mistake?)
+
 pub data Choice { trap: Trap, seed: u64, scale: Scale = :full, outage: WriteNumber? = none }
 
 pub fn Choice.crashed_disk(self) -> Database uses nothing {
@@ -16,7 +20,7 @@ pub fn Choice.crashed_disk(self) -> Database uses nothing {
   claim textbook.has_logged_stamps(result)
   claim every account: Account { textbook.outcome(result, account) is not none }
   claim @has_right_outcome(result)
-  claim @scale == :full or result.log.size < log_size(exercise.generate(@trap, @seed))
+  claim @scale is :full | :trimmed or result.log.size < log_size(exercise.generate(@trap, @seed))
 
   exercise.crashed_disk(@history())
 }
@@ -28,7 +32,7 @@ pub proof fn outage_changes_no_crashed_disk(choice: Choice) {
 // What happened before the crash, which the student never sees.
 pub fn Choice.history(self) -> History uses nothing {
   claim exercise.is_fair(result, @trap)
-  claim @scale == :full or log_size(result) < log_size(exercise.generate(@trap, @seed))
+  claim @scale is :full | :trimmed or log_size(result) < log_size(exercise.generate(@trap, @seed))
   claim if @scale is :small(some(mistake))
       and invites(exercise.crashed_disk(exercise.generate(@trap, @seed)), mistake) {
     invites(exercise.crashed_disk(result), mistake)
@@ -60,6 +64,7 @@ pub Choice is Shown {
   fn text(self) -> Text {
     options: Text = match @scale {
       :full => ""
+      :trimmed => " --trim"
       :small(none) => " --small"
       :small(some(mistake)) => " --keep {spelled(mistake.name)}"
     }

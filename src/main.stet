@@ -21,6 +21,7 @@ type Command =
 data Options {
   small: Bool,           // shrink the exercise to the records that make its trap
   keep: Mistake?,        // shrink it, but keep room for this mistake too
+  trim: Bool,            // leave finished transactions out of play's log table
   outage: WriteNumber?,  // let the power fail again during write N
 }
 
@@ -34,7 +35,14 @@ const fresh_seeds = 1_000_000  // Few enough that a seed is easy to read out.
 
 fn choose(trap: Trap, seed: u64, options: Options) -> Choice {
   is_small = options.small or options.keep is not none
-  scale: Scale = if is_small { :small(options.keep) } else { :full }
+  scale: Scale = if is_small {
+    :small(options.keep)
+  } else if options.trim {
+    :trimmed
+  } else {
+    :full
+  }
+
   Choice { trap, seed, scale, outage: options.outage }
 }
 

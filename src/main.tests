@@ -81,6 +81,29 @@ test "an outage comes last in the title, and may be as late as write 99" with sc
   })
 }
 
+test "--trim comes after the seed, and before an outage" with scenarios {
+  with_tool(() => {
+    lines = run_command("play torn-commit 1 --outage 3 --trim").stdout.lines()
+    expect lines[0] == "Exercise torn-commit 1 --trim --outage 3"
+    expect lines.last() == "  recover play torn-commit 1 --trim --outage 3"
+  })
+}
+
+test "--trim is in the usage, and does nothing to a solution or a shrunken exercise"
+    with scenarios {
+  with_tool(() => {
+    expect run_command("play --help").stdout.contains("\n  --trim ")
+    for command in [
+      "solve already-written 10",
+      "play already-written 7 --small",
+      "play already-written 7 --keep double-redo",
+    ] {
+      result = run_command("{command} --trim", input: "done\n")
+      expect result.exit_code == 0 and result == run_command(command, input: "done\n")
+    }
+  })
+}
+
 test "piped steps are echoed without their control characters" with scenarios {
   with_tool(() => {
     output = run_command("play lost-write 7", input: "\u{1b}[2J\nshow\n").stdout

@@ -1,7 +1,7 @@
 // One sitting at the trainer. It takes a line and returns the reply, and uses no ports.
 import unicode/wrapping
 import ./choice { Choice, Scale, spelled }
-import ./disk { Database, Lsn }
+import ./disk { Database, Lsn, Transaction }
 import ./explain
 import ./mistakes { Mistake }
 import ./outage { Write }
@@ -10,6 +10,7 @@ import ./recovery { Step }
 import ./request
 import ./safety
 import ./textbook
+import ./trimming
 import ./tutor
 import ./verdicts { Verdict, are_all_safe, end_with_done, is_first_unsafe, writes_in }
 import ./view
@@ -28,8 +29,9 @@ data FirstMistake { number: Int, step: Step, mistake: Mistake }
 pub type Session {
   choice: Choice,
   database: Database,
-  skips: List<Lsn> = [],          // The records whose skips stand.
-  marks: Map<Lsn, Text> = Map(),  // Those that are redone or undone.
+  skips: List<Lsn> = [],             // The records whose skips stand.
+  marks: Map<Lsn, Text> = Map(),     // Those that are redone or undone.
+  left_out: List<Transaction> = [],  // The transactions that the log table is trimmed of.
   verdicts: ProofOnly<List<Verdict>> = proof_only([]),
   decisions: Int = 0,
   unsafe_decisions: Int = 0,
@@ -81,7 +83,13 @@ pub fn Session.new(choice: Choice) -> Session {
 
   database = choice.crashed_disk()
   proof progress.starts_with_no_dead_end(database)
-  Session { choice, database }
+  left_out: List<Transaction> = if choice.scale == :trimmed {
+    trimming.finished(database)
+  } else {
+    []
+  }
+
+  Session { choice, database, left_out }
 }
 
 // The exercise that the sitting began with was finished, with no unsafe step.
@@ -237,7 +245,7 @@ fn Session.report(self) -> Text {
     "No mistakes, with {@hints.with_noun("hint", "hints")}."
   }
 
-  if @choice.scale == :full { return "{praise}\n" }
+  if @choice.scale is :full | :trimmed { return "{praise}\n" }
   invitation("{praise} Now try the full exercise", @offer(:full))
 }
 
@@ -300,7 +308,7 @@ fn Session.hint(edit self) -> Text {
 fn Session.evidence(self) -> Text {
   var marks = copy @marks
   for lsn in @skips { _ = marks.get_or_insert(lsn, "skipped") }
-  "{view.pages(@database)}\n{view.log(@database, marks)}"
+  "{view.pages(@database)}\n{view.log(@database, marks, @left_out)}"
 }
 
 fn Session.has_record(self, lsn: Lsn) -> Bool { 1 <= lsn <= @database.log.size }

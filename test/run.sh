@@ -2,14 +2,17 @@
 # Tries the built program, $PROGRAM, in an empty folder.
 set -eu
 
-# The same seed gives the same bytes in every run, outage or not, and a shrunken disk is smaller.
+# The same seed gives the same bytes in every run, even with --outage or --trim, and a shrunken disk
+# is smaller.
 for trap in $("$PROGRAM" list | cut -d ' ' -f 1); do
   "$PROGRAM" dump "$trap" 7 > first
   "$PROGRAM" dump "$trap" 7 > second
   "$PROGRAM" dump "$trap" 7 --small > small
   "$PROGRAM" dump "$trap" 7 --outage 1 > with_outage
+  "$PROGRAM" dump "$trap" 7 --trim > trimmed
   cmp first second
   cmp first with_outage
+  cmp first trimmed
   test "$(head -c 2 first)" = PA
   test "$(wc -c < small)" -lt "$(wc -c < first)"
 done
