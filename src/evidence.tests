@@ -312,7 +312,7 @@ fn would_done_make(plain: Model, mistake: Mistake) -> Bool {
 }
 
 // Reads the disk back from the sitting's hex dump.
-fn disk_on_show(edit sitting: Session) -> Database {
+pub fn disk_on_show(edit sitting: Session) -> Database {
   var bytes = List<u8>()
   for line in sitting.respond("bytes").lines() {
     bytes.append(codec.from_hex(line.words().list()[1..17].join("")) else panic("it's in hex"))

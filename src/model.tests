@@ -162,6 +162,24 @@ pub fn Model.balance(self, page: Int, slot: Int) -> Int { @pages[page].balances[
 
 pub fn Model.is_image(self, lsn: Int) -> Bool { @log[lsn - 1].kind == 'I' }
 
+// The transactions that committed and whose updates the stamps cover, but for those with an update
+// that a torn page would lose by going back to an image.
+pub fn Model.finished(self) -> List<Int> {
+  var transactions = @log.filter(row => row.kind == 'C').map(row => row.transaction)
+  var stamps = @pages.map(page => page.stamp)
+  for index, row in @log {
+    if row.kind == 'I' and not @pages[row.page].is_whole {
+      stamps[row.page] = min(stamps[row.page], index + 1)
+    }
+
+    if row.kind == 'U' and index + 1 > stamps[row.page] {
+      transactions.retain(transaction => transaction != row.transaction)
+    }
+  }
+
+  transactions.sorted()
+}
+
 pub fn can_skip(model: Model, skipped: Int) -> Bool {
   page = model.page_of(skipped) else return true
   can_make_right(model, page, [skipped])

@@ -305,10 +305,12 @@ fn Session.hint(edit self) -> Text {
   wrapped("Try {advice.step}. {advice.reason}")
 }
 
-fn Session.evidence(self) -> Text {
+fn Session.evidence(self) -> Text { "{view.pages(@database)}\n{@log_table()}" }
+
+fn Session.log_table(self) -> Text {
   var marks = copy @marks
   for lsn in @skips { _ = marks.get_or_insert(lsn, "skipped") }
-  "{view.pages(@database)}\n{view.log(@database, marks, @left_out)}"
+  view.log(@database, marks, @left_out)
 }
 
 fn Session.has_record(self, lsn: Lsn) -> Bool { 1 <= lsn <= @database.log.size }
@@ -361,10 +363,13 @@ fn Session.decide(edit self, step: Step) -> Text {
     @cut_short = write
     @skips.clear()
     @marks.clear()
+    @left_out = trimming.still_finished(@database, @left_out)
     proof progress.starts_with_no_dead_end(@database)
     return "{power_failed}\n{@evidence()}"
   }
 
+  left_out_before = @left_out.size
+  @left_out = trimming.still_finished(@database, @left_out)
   match step {
     :redo(lsn) => @mark_redone(lsn)
     :skip(_) => {}
@@ -381,6 +386,8 @@ fn Session.decide(edit self, step: Step) -> Text {
     reply.add(" Decide again: {view.numbers(reopened.sorted())}.")
   }
 
+  // The student may need the rows that have come back, and has never seen them.
+  if @left_out.size < left_out_before { return wrapped(reply) + @log_table() }
   wrapped(reply)
 }
 

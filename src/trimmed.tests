@@ -1,5 +1,8 @@
 // Sittings with `--trim`. These tests go by what's typed and what's printed.
+import random
 import ./choice { Choice }
+import ./evidence { disk_on_show }
+import ./model { Model }
 import ./outage { WriteNumber }
 import ./session { Session }
 import ./traps { Trap }
@@ -94,4 +97,111 @@ test "shrink drops --trim" {
   expect row_numbers(reply) == [1, 2] and not reply.contains("Left out")
   _ = sitting.respond("done")
   expect sitting.closing().ends_with("the full exercise:\n  recover play already-written 10\n")
+}
+
+test "an update that a torn page needs is shown, though the page's stamp covers it" {
+  opening = trimmed(:torn_page, 7).opening()
+  expect opening.contains("  B     BAD       12") and row_numbers(opening).has(12)
+}
+
+test "winding a page back shows the transaction that it loses, which then stays" {
+  var sitting = trimmed(:torn_page, 16)
+  expect row_numbers(sitting.opening()) == [1, 2, 4, 5, 7, 9, 10, 11, 12, 13, 14]
+  expect sitting.respond("redo 11") == "Safe. Page B now matches its image, and is stamped 11.\n"
+
+  reply = sitting.respond("redo 1")
+  expect reply.starts_with("Safe. Page A now matches its image, and is stamped 1.\n   #  checksum")
+  expect row_numbers(reply).size == 14 and not reply.contains("Left out")
+
+  expect log_table(sitting.respond("redo 6")).is_empty()
+  expect row_numbers(sitting.respond("show")) == row_numbers(reply)
+}
+
+test "an outage that tears a page shows the transaction that it now needs" {
+  var sitting = trimmed(:torn_page, 14, 1)
+  expect sitting.opening().contains("\nLeft out as finished: T1.\n")
+  reply = sitting.respond("redo 8")
+  expect reply.contains("  A     BAD       4") and not reply.contains("Left out")
+  expect row_numbers(reply).size == 14
+}
+
+fn spaced_once(line: Str) -> Text { line.words().list().join(" ") }
+
+// It's the untrimmed reply, less the rows of those transactions, and with a line that names them.
+fn check_reply(reply: Str, untrimmed: Str, left_out: [Int]) {
+  expect reply.replace(" --trim", "").lines().filter(line => not is_in_log_table(line))
+    == untrimmed.lines().filter(line => not is_in_log_table(line))
+
+  names = left_out.map(transaction => "T{transaction}")
+  var expected = log_table(untrimmed).filter(row => not names.any(name => row.contains(" {name} ")))
+  if not expected.is_empty() and not names.is_empty() {
+    expected.push("Left out as finished: {names.join(", ")}.")
+  }
+
+  expect log_table(reply).map(row => spaced_once(row)) == expected.map(row => spaced_once(row))
+}
+
+fn model_of(edit sitting: Session) -> Model { model.read(disk_on_show(edit sitting).encode(), []) }
+
+// Types the same random lines with and without `--trim`. Returns whether any row came back.
+fn play_side_by_side(trap: Trap, seed: u64, fails_in: WriteNumber?) -> Bool {
+  var sitting = trimmed(trap, seed, fails_in), rng = random.new(seed), has_come_back = false
+  var untrimmed = Session(Choice { trap, seed, outage: fails_in })
+  var left_out = model_of(edit untrimmed).finished(), seen = row_numbers(sitting.opening())
+  check_reply(sitting.opening(), untrimmed.opening(), left_out)
+
+  var turn = 0
+  while sitting.status == :playing {
+    // The book never needs a row that the student wasn't shown, though they never type show.
+    hint = sitting.respond("hint")
+    expect hint == untrimmed.respond("hint")
+    advice = hint.trim_prefix("Try ").cut('.').0
+    expect advice == "done" or seen.any(lsn => advice.ends_with(" {lsn}"))
+
+    turn += 1
+    guess = "{["redo", "skip", "undo"][rng.below(3)]} {1 + rng.below(20)}"
+    line: Text = if turn <= 60 { guess } else { advice }
+    reply = sitting.respond(line)
+    var expected = untrimmed.respond(line)
+    if sitting.status == :playing {
+      expect sitting.respond("bytes") == untrimmed.respond("bytes")
+      finished = model_of(edit untrimmed).finished()
+      if not left_out.all(transaction => finished.has(transaction)) {
+        left_out.retain(transaction => finished.has(transaction))
+        has_come_back = true
+        if not expected.contains("the power failed") {
+          expected.add(log_table(untrimmed.respond("show")).join("\n"))
+        }
+      }
+
+      check_reply(sitting.respond("show"), untrimmed.respond("show"), left_out)
+    }
+
+    check_reply(reply, expected, left_out)
+    seen.append(row_numbers(reply))
+    if reply.strip_prefix("Safe. Logged compensation ") is some(rest) {
+      seen.push(rest.cut('.').0.to_int() else panic("the reply gives its number"))
+    }
+  }
+
+  check_reply(sitting.closing(), untrimmed.closing(), left_out)
+  expect sitting.is_clean_pass() == untrimmed.is_clean_pass()
+  has_come_back
+}
+
+test "--trim leaves out the model's finished transactions, and changes nothing else" (seed: u64) {
+  set_time_limit(120s)
+  _ = play_side_by_side(each(Trap.all), seed, WriteNumber.of(Int(seed % 8)))
+}
+
+// A row comes back in too few exercises to leave it to chance.
+test "that holds when rows come back too" {
+  set_time_limit(120s)
+  (trap, fails_in) = (each(Trap.torn_page, Trap.perfect_storm), WriteNumber.of(each(0, 1, 3)))
+  var comebacks = 0
+  for seed in 0..40 {
+    if play_side_by_side(trap, u64(seed), fails_in) { comebacks += 1 }
+  }
+
+  expect comebacks > 0
 }

@@ -12,7 +12,12 @@ pub fn finished(database: Database) -> List<Transaction> {
   found
 }
 
-pub fn is_finished(database: Database, transaction: Transaction) -> Bool {
+// A page that's wound back to an image, or torn by an outage, may need its updates redone.
+pub fn still_finished(database: Database, transactions: [Transaction]) -> List<Transaction> {
+  transactions.filter(transaction => is_finished(database, transaction))
+}
+
+fn is_finished(database: Database, transaction: Transaction) -> Bool {
   for index, record in database.log {
     if record is :update(change) and change.transaction == transaction {
       if not is_on_page(database, index + 1, change.account.page) { return false }

@@ -11,6 +11,18 @@ test "a transaction is finished once it has committed, and the stamps cover all 
   expect finished(half_written).is_empty()
 }
 
+test "winding a page back unfinishes only the transactions that it loses" {
+  database = samples.crashed(2, 540, 500, [
+    update(1, ana, 40),
+    :image(0, [540, 500, 500]),
+    update(2, beto, 25),
+    :commit(1),
+    :commit(2),
+  ])
+  expect still_finished(database, [1, 2]) == [1]
+  expect still_finished(database, [2]).is_empty()
+}
+
 test "a torn commit or a rollback doesn't finish a transaction" {
   expect finished(each(samples.torn_commit(), samples.interrupted_rollback())).is_empty()
 }
