@@ -29,6 +29,15 @@ pub proof fn outage_changes_no_crashed_disk(choice: Choice) {
   claim choice.crashed_disk() == Choice { ..choice, outage: none }.crashed_disk()
 }
 
+pub proof fn trim_changes_no_crashed_disk(choice: Choice) {
+  require choice.scale == :trimmed
+
+  spec full = Choice { ..choice, scale: :full }
+  claim if choice.crashed_disk() returns trimmed {
+    if full.crashed_disk() returns untrimmed { trimmed == untrimmed }
+  }
+}
+
 // What happened before the crash, which the student never sees.
 pub fn Choice.history(self) -> History uses nothing {
   claim exercise.is_fair(result, @trap)

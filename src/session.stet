@@ -62,6 +62,10 @@ pub type Session {
     }
   }
 
+  // The table never leaves out a record that the book would redo or undo.
+  claim every transaction in @left_out { textbook.needs_no_work(@database, transaction) }
+  claim @choice.scale == :trimmed or @left_out.is_empty()
+
   // All that the closing words report follows from the judge's verdicts.
   claim @decisions == @verdicts.size
   claim @unsafe_decisions == @verdicts.count(verdict => not verdict.is_safe)
@@ -151,6 +155,9 @@ pub fn Session.respond(edit self, line: Str) -> Text {
   claim if @status == :finished and old @status == :playing {
     textbook.is_settled(@database.log) or result.ends_with(by_the_book)
   }
+
+  // No row vanishes while the student works.
+  claim every transaction in @left_out { (old @left_out).has(transaction) }
 
   if @status != :playing { return "" }
   asked = request.parse(line) else return "I don't know that one. Try redo 3, or type help.\n"
@@ -322,6 +329,7 @@ fn Session.no_such_record(self) -> Text {
 fn Session.decide(edit self, step: Step) -> Text {
   proved require @status == :playing
   claim has_judged(old self, self, step)
+  claim every transaction in @left_out { (old @left_out).has(transaction) }
 
   // The first mistake is named from the disk that it was made on, and is never replaced.
   claim if @first_mistake is some(first) {

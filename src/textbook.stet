@@ -84,6 +84,7 @@ pub spec fn is_settled(log: [Record]) -> Bool {
 // The number of the page's latest image up to record `last`, or 0 if it has none.
 pub spec fn latest_image(log: [Record], page: Int, last: Int) -> Int {
   claim 0 <= result <= log.size
+  claim result == 0 or (log[result - 1] is :image(pictured, _) and pictured == page)
 
   if last <= 0 or last > log.size { return 0 }
   if log[last - 1] is :image(pictured, _) and pictured == page {
@@ -106,6 +107,17 @@ pub spec fn outcome(database: Database, account: Account) -> Int? {
   if image == 0 { return none }
   :image(_, balances) = log[image - 1] else return none
   balances[account.slot] + to_redo(log, account, image, log.size) - undone
+}
+
+// The transaction committed, and recovery would redo none of its updates.
+pub spec fn needs_no_work(database: Database, transaction: disk.Transaction) -> Bool {
+  database.log.has(:commit(transaction)) and every index, record in database.log {
+    if record is :update(change) and change.transaction == transaction {
+      page = database.pages[change.account.page]
+      image = latest_image(database.log, change.account.page, database.log.size)
+      if page.bad_checksum is none { index + 1 <= page.stamp } else { not (0 < image < index + 1) }
+    }
+  }
 }
 
 // Logging a compensation changes nothing about the earlier records, but that its update needs no
