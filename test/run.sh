@@ -60,3 +60,15 @@ test "$(tail -n 1 out)" = 'No mistakes.'
 "$PROGRAM" play torn-page 7 --outage 99 < steps > out
 test "$(grep -c '^Safe, but the power failed' out)" = 1
 test "$(tail -n 1 out)" = 'No mistakes.'
+
+# A long trimmed sitting, in which winding a page back brings the missing rows back just once.
+{
+  yes 'skip 2' | head -n 25000
+  yes 'redo 3' | head -n 25000
+  echo 'redo 4'
+  "$PROGRAM" solve torn-page 14 --trim
+} > steps
+"$PROGRAM" play torn-page 14 --trim < steps > out
+test "$(grep -c '^Left out as finished: T1\.$' out)" = 1
+test "$(grep -c ' T1   commit$' out)" = 1
+test "$(tail -n 1 out)" = 'No mistakes.'
