@@ -12,6 +12,7 @@ A terminal trainer for learning how a database's log works. It crashes a tiny si
     recover play torn-page 7 --small            # the same trap in a few records
     recover play torn-page 7 --keep double-redo # small, keeping any room for that mistake
     recover play torn-page 7 --outage 2         # the power fails again, during write 2
+    recover play uncommitted 1 --trim           # no finished transactions in the log table
     recover solve torn-page 7                   # a worked solution
     recover solve torn-page 7 | recover play torn-page 7
     recover dump torn-page 7 | od -A x -t x1z   # the disk's raw bytes
@@ -46,6 +47,10 @@ Skips add up. One is refused if its page can't be made right without redoing tha
 
 With `--outage N`, from 1 to 99, the power really does fail again, once, during your Nth write. A redo is one write, and an undo is two: its compensation, and then its page. The outage may leave a torn compensation, or tear a page that has an image. Your marks and skips are forgotten, and you go on from the disk that's left. `solve` takes the option too, and it never changes the disk that an exercise starts with. An outage that has struck follows you to the smaller or the full exercise, at the first write of the same sort, if there is one.
 
+With `--trim`, the log table leaves out the updates and the commit of each finished transaction, and a line under it names them. A transaction is finished if it committed, and the stamps that the exercise starts with show that all its updates are on their pages. The records are still on the disk, `bytes` shows them, and a step on one is judged as usual. `solve` and `dump` accept the option and ignore it, as does a shrunken exercise.
+
+Trimming never hides an update that you have to redo. A torn page's stamp doesn't count for the updates after its image. And if you wind a page back to its image, or an outage tears it, any transaction that it may then need comes back for good, and the table is printed again.
+
 A shrunken exercise always has its trap, but may have no room for the mistake that it was to keep, and then says so under its title. Room on the disk that an outage leaves in the worked solution counts too. A mistake that you made off the book's path may not be kept. When `shrink` says that it can't go any further, a shorter exercise may still exist.
 
 `play` exits with 0 if the exercise that it began with was finished with no unsafe step, and otherwise with 1, so a teacher can pipe in a student's answers. A wrong command line gives 2, and input or output that fails gives 3. The top of src/disk.stet has the disk's layout.
@@ -75,6 +80,11 @@ A shrunken exercise always has its trap, but may have no room for the mistake th
 - It loses no record and moves no stamp. If it comes during a compensation, the log ends with a torn record, and no page changes. The only page that it can change is the step's own, and only if that has an image.
 - `--outage` never changes the disk that an exercise starts with.
 
+**Proved,** of `--trim`:
+- It never changes the disk that an exercise starts with, and all that's proved of a sitting above holds with it too.
+- At every point in a sitting, each transaction that's left out has committed, and a textbook recovery would redo none of its updates. None is left out later that wasn't at the start, and none at all unless the exercise is trimmed. That every finished one is left out is only tested.
+- The records that are chosen for the table are all but the updates and commits of those transactions. Printing them, and the line under them, is only tested.
+
 It's also proved that a whole page or record reads back from its bytes as it was written, and that the step chosen for a hint is `done` exactly when that would be accepted with nothing to warn of.
 
 **Where the proofs stop:**
@@ -97,6 +107,7 @@ It's also proved that a whole page or record reads back from its bytes as it was
 - The trap that's announced, a mistake's name, and the records and stamps that explain a refusal or a safe skip, are true of the bytes. A student is told that a record has to be redone only if it can't be skipped. The balances that are foretold come true, even for a skipped image or an undo that's cut short.
 - A page is warned of only if a new write and a crash would spoil it, and the records, gains and losses are those that the model then finds.
 - An exercise says that it couldn't keep a mistake exactly when a simulated student who follows the book finds no way to make it, on the crashed disk or the one that the outage leaves.
+- Random sittings have the same disks, verdicts, hints and words with and without `--trim`. The transactions that are left out, and that come back, are the model's, and a hint never advises a record that the student hasn't been shown.
 - The closing words agree with the replies on the screen.
 - An outage moves to the first write of its sort in the exercise that's offered next, and a finish before it is told that it never came.
 - No exercise has a change of zero, or starts with a lucky way to mend a torn page.
