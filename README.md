@@ -51,29 +51,29 @@ With `--trim`, the log table leaves out the updates and the commit of each finis
 
 Trimming never hides an update that you have to redo. A torn page's stamp doesn't count for the updates after its image. And if you wind a page back to its image, or an outage tears it, any transaction that it may then need comes back for good, and the table is printed again.
 
-A shrunken exercise always has its trap, but may have no room for the mistake that it was to keep, and then says so under its title. Room on the disk that an outage leaves in the worked solution counts too. A mistake that you made off the book's path may not be kept. When `shrink` says that it can't go any further, a shorter exercise may still exist.
+A shrunken exercise always has its trap, but may have no room for the mistake that it was to keep, and then says so under its title. Room on the disk that an outage leaves in the worked solution counts too. A mistake may not be kept if you made it off the book's path, or if only an outage made it possible. When `shrink` says that it can't go any further, a shorter exercise may still exist.
 
 `play` exits with 0 if the exercise that it began with was finished with no unsafe step, and otherwise with 1, so a teacher can pipe in a student's answers. A wrong command line gives 2, and input or output that fails gives 3. The top of src/disk.stet has the disk's layout.
 
 ## How sure is it?
-**Proved,** of the judge:
+**Proved,** of the judge, which decides whether a step is safe:
 - A redo is accepted exactly when the page that it leaves would still recover to the same balances. So redoing a whole page's next change is always accepted, whatever has been done to the other pages.
 - An uncommitted update that has no compensation can be undone exactly when its page needs nothing but undos. Those may come in any order.
 - Undoing a committed change, a compensation or a change that's already been undone is always refused, if its amount isn't zero and its page can be recovered.
 - A skip is accepted exactly when its page can be made right without redoing that record or one whose skip stands.
 - `done` is accepted exactly when every page is whole and holds the balances that the textbook's formula gives.
 - A refused step changes nothing, on the disk or among the skips that stand. An accepted one writes only to its own page, and for an undo, one compensation to the log.
-- An accepted skip stands until its record is redone. Only the redo of an earlier record of its page can end it sooner.
+- An accepted skip stands until its record is redone. The only other step that can end it is the redo of an earlier record of its page. An outage or shrinking ends every skip.
 - Skips never change the verdict on a redo, an undo or `done`.
 
-**Proved,** of every sitting, with or without an outage:
+**Proved,** of every sitting (one run of `play`), with or without `--outage` and `--trim`:
 - No page is ever stamped beyond its log, which the claims on undos and skips rely on.
 - Every page can be made right without redoing a record whose skip stands: at the start, and after each skip, redo, undo and outage.
 - It's finished only when every page is whole, and every account holds its opening balance plus its committed changes. This and the one before rest on the checks of each exercise and each outage, below.
-- If a new write and another crash would spoil a balance, an accepted `done` ends with the warning's last line, "By the book, …". A new write here is one update, by a new transaction that commits, which reaches its page.
+- If a new write and another crash would spoil a balance, an accepted `done` ends with a warning. A new write here is one update, by a new transaction that commits, which reaches its page.
 - Each step gets the judge's verdict once, and the sitting goes on from the disk and the skips that the judge leaves, unless the outage cuts that step short. A refusal's reply begins with `UNSAFE:`. The count of unsafe steps and the first mistake follow from those verdicts, since the last `shrink` if there was one.
-- The power fails once, in the accepted step that makes write N, counting from the last `shrink` if there was one. The reply begins "Safe, but the power failed", and no skip or mark is left.
-- Unless input or output fails, `play` exits with 0 exactly when every verdict was safe, the last was on `done`, and the exercise wasn't shrunk. Otherwise it exits with 1.
+- The power fails once, in the accepted step that makes write N, counting from the last `shrink` if there was one. The reply begins by saying so, and no skip or mark is left.
+- Unless input or output fails, `play` exits with 0 exactly when every verdict was safe, the last was on `done`, and `shrink` never switched to a smaller exercise. Otherwise it exits with 1. So one that you start with `--small` or `--keep` can be passed.
 - `shrink` either changes nothing, or starts again with the same trap and a shorter log than the current exercise began with.
 
 **Proved,** of an outage:
@@ -81,23 +81,26 @@ A shrunken exercise always has its trap, but may have no room for the mistake th
 - `--outage` never changes the disk that an exercise starts with.
 
 **Proved,** of `--trim`:
-- It never changes the disk that an exercise starts with, and all that's proved of a sitting above holds with it too.
-- At every point in a sitting, each transaction that's left out has committed, and a textbook recovery would redo none of its updates. None is left out later that wasn't at the start, and none at all unless the exercise is trimmed. That every finished one is left out is only tested.
-- The records that are chosen for the table are all but the updates and commits of those transactions. Printing them, and the line under them, is only tested.
+- It never changes the disk that an exercise starts with.
+- At every point in a sitting, each transaction that's left out has committed, and a textbook recovery would redo none of its updates. That every finished one is left out is only tested.
+- A transaction that's in the table is never left out later, and none is left out unless the exercise is trimmed.
+- Leaving a transaction out drops its updates and its commit, and no other row.
 
 It's also proved that a whole page or record reads back from its bytes as it was written, and that the step chosen for a hint is `done` exactly when that would be accepted with nothing to warn of.
 
 **Where the proofs stop:**
 - They cover calls that return. That nothing panics, overflows or runs forever is only tested.
 - "Recover" means the formula in src/textbook.stet. "Can be made right" means safe redos and then undos, as src/plans.stet defines it. That these are the right definitions, and that no other order does better, is tested against the model below.
-- They begin once a line is taken for a step. Parsing is only tested, and so is telling a step from a slip like `redo 99`, which gets no verdict.
-- Of the replies, they cover just the first word of a refusal or a finish, the first line after an outage, the last line of a warning, and the words with which `shrink` declines. The other words, and printing them, are only tested.
+- Reading input is only tested: turning the command line's trap, seed and options into a choice of exercise, parsing a line, and telling a step from a slip like `redo 99`, which gets no verdict.
+- Of the replies, they cover just the first word of a refusal or a finish, the words with which `shrink` declines, and that an outage's first line and a warning's last line are there. All other wording, and printing, is only tested.
+- For `--trim`, they cover the sitting's list of transactions to leave out. That the table on the screen and the line under it follow that list is only tested.
 
 **Checked on every call,** with a proof that the check can't be bypassed:
 - An accepted step leaves unchanged what the disk would recover to.
 - So does an outage. If it didn't, the program would panic. That it never does is only tested.
 - Each exercise, full or shrunken, has its trap, and its bytes alone recover to the opening balances plus the committed changes. A full one has a change to redo, and no later trap.
-- A shrunken exercise has a shorter log than the full one, and keeps room for the student's mistake if the full one had it. If it weren't shorter, the program would panic. That it always has a record to spare is only tested.
+- A shrunken exercise has a shorter log than the full one. If it didn't, the program would panic. That there's always a record to spare is only tested.
+- It keeps room for the student's mistake if the disk that the full one starts with had room. Room that only an outage made may be lost.
 - The definitions that those checks use, of the traps, the mistakes and the committed balances, are only tested.
 
 **Only tested:**
@@ -107,7 +110,7 @@ It's also proved that a whole page or record reads back from its bytes as it was
 - The trap that's announced, a mistake's name, and the records and stamps that explain a refusal or a safe skip, are true of the bytes. A student is told that a record has to be redone only if it can't be skipped. The balances that are foretold come true, even for a skipped image or an undo that's cut short.
 - A page is warned of only if a new write and a crash would spoil it, and the records, gains and losses are those that the model then finds.
 - An exercise says that it couldn't keep a mistake exactly when a simulated student who follows the book finds no way to make it, on the crashed disk or the one that the outage leaves.
-- Random sittings have the same disks, verdicts, hints and words with and without `--trim`. The transactions that are left out, and that come back, are the model's, and a hint never advises a record that the student hasn't been shown.
+- Random sittings have the same disks, verdicts, hints and explanations with and without `--trim`. The transactions that are left out, and that come back, are the model's, and a hint never advises a record that the student hasn't been shown.
 - The closing words agree with the replies on the screen.
 - An outage moves to the first write of its sort in the exercise that's offered next, and a finish before it is told that it never came.
 - No exercise has a change of zero, or starts with a lucky way to mend a torn page.
