@@ -162,6 +162,12 @@ pub fn Model.balance(self, page: Int, slot: Int) -> Int { @pages[page].balances[
 
 pub fn Model.is_image(self, lsn: Int) -> Bool { @log[lsn - 1].kind == 'I' }
 
+// The page's updates and compensations that come after a stamp.
+pub fn Model.changes_after(self, page: Int, stamp: Int) -> List<Int> {
+  List.filled_by(@log.size, index => index + 1)
+    .filter(lsn => lsn > stamp and @page_of(lsn) == page and not @is_image(lsn))
+}
+
 // The transactions that committed and whose updates the stamps cover, but for those with an update
 // that a torn page would lose by going back to an image.
 pub fn Model.finished(self) -> List<Int> {
