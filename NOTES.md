@@ -17,6 +17,7 @@
 11. Wherever the power fails, and in whatever safe order I work, I can finish from the screen alone, with the balances that were owed at the start.
 12. `--trim` changes no disk, verdict, hint or exit code.
 13. Every record is in the log table under its own number, or belongs to a transaction that the line under the table names. No row vanishes while I work.
+14. If I do what a refused `done` says, starting with any "First redo", no step is refused. If the power fails on the way, I start again from the evidence.
 
 ## Other rules
 - A safe step has to survive a second crash. So one shortcut is refused although its final balances are right: jumping a page's stamp over an uncommitted change that the page never got. A second recovery would undo that change, and take money that was never paid.
@@ -25,6 +26,7 @@
 - A skip that's unsafe by itself is explained as if it were the only one. Any other unsafe skip is `skipped-all`. Its explanation lists the record with the fewest standing skips that make it unsafe, and every account on the page that's wrong now. On a tie, the list whose first differing number is lower wins, so 1, 5 comes before 2, 3.
 - An accepted redo reopens the standing skips of all its page's later records if it redoes an image, or leaves the page needing a skipped record. The reply then ends with their numbers, as in "Decide again: 5, 9.", even for a record that was marked redone or undone.
 - An uncommitted change that never reached its page may be left out altogether, if nothing later has to be written to that page. `done` is then accepted and isn't a mistake, but may warn.
+- If the redo or undo that a refused `done` calls for would itself be refused, the next point says what comes first, as in "First redo records 6, 7, which page C still lacks." For an undo, that's all the page's updates and compensations after its stamp, lowest first. For a redo, it's just those before the named record.
 - An accepted `done` warns of each page where undoing all the uncommitted updates that have no compensation would change a balance. The page's paragraph lists all those records, lowest first, and each account that would change, in the page's order, with its net gain or loss. The paragraphs follow the table of pages in page order, and then the book's rule is given once.
 - Undos may come in any order, because records hold amounts and each compensation names its update. Real ARIES undoes the newest first, and so do the hints.
 - A step that mends a torn page by luck is accepted, with a warning. No exercise starts with such a step on offer, but an outage may leave one.

@@ -150,12 +150,15 @@ fn Facts.about_a_torn_page(self) -> List<Text> {
   ]
 }
 
+fn named(records: [Int]) -> Text {
+  "{if records.size == 1 { "record" } else { "records" }} {records.map(lsn => "{lsn}").join(", ")}"
+}
+
 fn Facts.about_a_whole_page(self, step: Step) -> List<Text> {
   stamped = "Page {@page} is stamped {@stamp}, so it"
-  jumped = @jumped(step).map(other => "{other}")
   var truths: List<Text> = [
     "{stamped} {if @is_on_page() { "holds" } else { "doesn't hold" }} record {@lsn}.",
-    "{stamped} still lacks {if jumped.size == 1 { "record" } else { "records" }} {jumped.join(", ")}.",
+    "{stamped} still lacks {named(@jumped(step))}.",
     "This step would stamp it {@new_stamp(step)}, which says that it has every change up to there.",
   ]
   if @row.kind == 'I' {
@@ -201,6 +204,11 @@ fn is_true(plain: Model, lsn: Int, step: Step, sentence: Str) -> Bool {
       .any(other => {
         other != lsn and (other > lsn or Facts(plain, other).is_loose())
       })
+  }
+
+  if step == :done and sentence.starts_with("First redo ") {
+    first = if facts.is_on_page() { facts.lacking } else { facts.jumped(step) }
+    return sentence == "First redo {named(first)}, which page {facts.page} still lacks."
   }
 
   page = if facts.is_torn { facts.about_a_torn_page() } else { facts.about_a_whole_page(step) }

@@ -18,6 +18,8 @@ pub fn unsafe_step(database: Database, step: Step, skips: [Lsn] = []) -> Explana
     evidence.insert(0, describe(database, fault.lsn))
   }
 
+  if step == :done and first_redos(database, fault.lsn) is some(advice) { evidence.push(advice) }
+
   (premise, harms) = consequence(database, step, fault)
   Explanation { mistake: fault.mistake, evidence, premise, harms }
 }
@@ -172,6 +174,16 @@ fn redo_advice(database: Database, lsn: Lsn, demand: Str) -> Text {
   "Redo it, or rebuild page {page_name(page_of(database, lsn))} from an image."
 }
 
+// A refused `done` calls for the undo of a loose update, or the redo of any other record. If that
+// step would be refused too, this says what has to come before it.
+fn first_redos(database: Database, lsn: Lsn) -> Text? {
+  step: Step = if recovery.is_loose(database.log, lsn) { :undo(lsn) } else { :redo(lsn) }
+  if safety.is_safe(database, step) { return none }
+
+  name = page_name(page_of(database, lsn))
+  "First redo {records_text(jumped(database, step, lsn))}, which page {name} still lacks."
+}
+
 fn present(lsn: Lsn?) -> Lsn { lsn else panic("the mistake was named after this record") }
 
 fn stamp_evidence(database: Database, lsn: Lsn) -> Text {
@@ -198,14 +210,23 @@ pub fn fate_evidence(database: Database, lsn: Lsn) -> Text {
   }
 }
 
+fn new_stamp(database: Database, step: Step, lsn: Lsn) -> Int {
+  if step is :undo(_) { database.log.size + 1 } else { lsn }
+}
+
+// The changes that the page lacks, and that this redo or undo would move its stamp past.
+fn jumped(database: Database, step: Step, lsn: Lsn) -> List<Lsn> {
+  number = page_of(database, lsn)
+  lacking = recovery.changes_after(database.log, number, database.pages[number].stamp)
+  lacking.filter(other => other < new_stamp(database, step, lsn))
+}
+
 fn jump_evidence(database: Database, step: Step, lsn: Lsn) -> List<Text> {
   number = page_of(database, lsn)
   stamp = database.pages[number].stamp
-  new_stamp = if step is :undo(_) { database.log.size + 1 } else { lsn }
-  jumped = recovery.changes_after(database.log, number, stamp).filter(other => other < new_stamp)
   [
-    "Page {page_name(number)} is stamped {stamp}, so it still lacks {records_text(jumped)}.",
-    "This step would stamp it {new_stamp}, which says that it has every change up to there.",
+    "Page {page_name(number)} is stamped {stamp}, so it still lacks {records_text(jumped(database, step, lsn))}.",
+    "This step would stamp it {new_stamp(database, step, lsn)}, which says that it has every change up to there.",
     "Redo a page's changes in order, and before you undo anything on it.",
   ]
 }

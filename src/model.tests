@@ -164,7 +164,8 @@ pub fn Model.is_image(self, lsn: Int) -> Bool { @log[lsn - 1].kind == 'I' }
 
 // The page's updates and compensations that come after a stamp.
 pub fn Model.changes_after(self, page: Int, stamp: Int) -> List<Int> {
-  List.filled_by(@log.size, index => index + 1)
+  List
+    .filled_by(@log.size, index => index + 1)
     .filter(lsn => lsn > stamp and @page_of(lsn) == page and not @is_image(lsn))
 }
 
