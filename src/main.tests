@@ -111,6 +111,18 @@ test "piped steps are echoed without their control characters" with scenarios {
   })
 }
 
+test "a comment or a no-break space doesn't fail a right answer, and is echoed" with scenarios {
+  with_tool(() => {
+    for line in ["undo 1 #1st", "undo 1# why", "undo\u{a0}1", "undo\u{a0}1# why", "undo #1 #1st"] {
+      input = "#1st try\nbytes #1\n{line}\ndone #2nd step\n"
+      result = run_command("play uncommitted 1 --small", input: input)
+      expect result.exit_code == 0
+      expect result.stdout.contains("\n> #1st try\n\n> bytes #1\n  0060  00 01        record 1\n")
+      expect result.stdout.contains("\n> {line}\nSafe. Logged compensation 2.")
+    }
+  })
+}
+
 test "at a terminal, each step is answered as it's typed" with scenarios {
   with_tool(() => {
     process = start_command("play lost-write 7 --small", has_terminal: true)
