@@ -39,6 +39,8 @@ In an exercise, the steps are `redo N`, `skip N`, `undo N` and `done`. There are
       - If recovery went on by the book from there, Hugo would end up with 1000
         instead of 840.
 
+A `#` starts a comment anywhere, unless it begins the word after `redo`, `skip`, `undo`, their short forms or `bytes`, and a digit follows it, as in `undo #1`. A no-break space counts as a space.
+
 There's no answer key. A step is **safe** if the power could fail again during it or after it, and a textbook recovery would still reach the right balances.
 
 `done` is accepted once the balances are right. If you've left an uncommitted update with no compensation, it warns of what a new write to that page and another crash would do to them. A warning isn't a mistake. A refused `done` names a record to redo or undo, and any that you have to redo first.

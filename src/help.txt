@@ -45,3 +45,8 @@ Other commands
   shrink    switch to a smaller exercise with the same trap
   help      this page
   quit      stop here
+
+Comments
+  A # starts a comment anywhere, unless it begins the word after redo, skip,
+  undo, their short forms or bytes, and a digit follows it, as in undo #1.
+  A no-break space counts as a space.

@@ -14,13 +14,11 @@ pub type Request =
   | quit
   | nothing
 
-// A # starts a comment, unless a digit follows it, as in "redo #3".
+const no_break_space = "\u{a0}"
+
 pub fn parse(line: Str) -> Request? {
-  lowered = line.lower_ascii()
-  all_words = lowered.words().list()
-  comment =
-    all_words.find_where(word => word.starts_with("#") and not (word.get(1) is some('0'..='9')))
-  match all_words[..comment else all_words.size] {
+  plain = line.lower_ascii().replace(no_break_space, " ")
+  match words_before_comment(plain) {
     [] => :nothing
     ["redo" | "r", number] => :step(:redo(try parse_lsn(number)))
     ["skip" | "s", number] => :step(:skip(try parse_lsn(number)))
@@ -37,7 +35,23 @@ pub fn parse(line: Str) -> Request? {
   }
 }
 
-fn parse_lsn(word: Str) -> Lsn? { Lsn.of(try word.trim_prefix("#").parse_digits(10)) }
+// A # starts a comment, unless it's the sign before a record's number, as in "redo #3". That sign
+// is dropped.
+fn words_before_comment(line: Str) -> List<Str> {
+  var words = List<Str>()
+  for word in line.words() {
+    has_sign = word.starts_with("#")
+      and word.get(1) is some('0'..='9')
+      and words.last() is some("redo" | "r" | "skip" | "s" | "undo" | "u" | "bytes")
+    (kept, comment) = word[if has_sign { 1 } else { 0 }..].cut('#')
+    if not kept.is_empty() { words.push(kept) }
+    if comment is not none { break }
+  }
+
+  words
+}
+
+fn parse_lsn(word: Str) -> Lsn? { Lsn.of(try word.parse_digits(10)) }
 
 fn parse_place(word: Str) -> Request? {
   if word.size == 1 and disk.page_with_letter(word[0].upper_ascii()) is some(number) {
@@ -56,6 +70,10 @@ test parse {
   "# a note"                  => :nothing
   "bytes d"                   => none
   "redo"                      => none
+  "redo#1"                    => none
+  "redo # 1"                  => none
+  "redo ##1"                  => none
+  "redo #1st"                 => none
   "redo -1"                   => none
   "redo 1 2"                  => none
   "redo 99999999999999999999" => none

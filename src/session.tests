@@ -56,6 +56,13 @@ test "a slip of the finger isn't a mistake" {
   expect session.decisions == 0 and session.first_mistake is none
 }
 
+test "the help page says how to write a comment" {
+  var session = sitting(samples.buried_change())
+  page = session.respond("help")
+  expect page.contains("A # starts a comment anywhere, unless") and page.contains("as in undo #1.")
+  expect page.contains("A no-break space counts as a space.")
+}
+
 test "redoing an image reopens the decisions after it" {
   var session = sitting(samples.torn_page())
   for line in ["redo 1", "redo 2", "redo 3"] { _ = session.respond(line) }
