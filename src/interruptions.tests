@@ -8,7 +8,7 @@ import ./tutor
 
 const power_failed = "Safe, but the power failed during that step. This is what the disk holds now."
 
-fn after(choice: Choice, lines: [Str]) -> Session {
+pub fn after(choice: Choice, lines: [Str]) -> Session {
   var sitting = Session(choice)
   for line in lines { _ = sitting.respond(line) }
   sitting

@@ -1,0 +1,24 @@
+// Steps that are only safe by luck. skips.tests checks these cautions against the model.
+import ./choice { Choice }
+import ./interruptions { after }
+
+// The outage has torn page A, whose only image is record 10.
+test "skipping a torn page's only image gets a caution, which isn't repeated" {
+  var sitting = after(Choice { trap: :torn_page, seed: 7, outage: 5 }, [
+    "redo 11", "redo 12", "redo 5", "undo 6",
+  ])
+  expect sitting.respond("skip 10").lines() == [
+    "Safe. Page A can still reach the right balances without record 10. Your skips",
+    "now rely on luck: the page is torn, and only its image is sure to mend that.",
+  ]
+
+  expect sitting.respond("skip 10")
+    == "Safe. Page A can still reach the right balances without record 10.\n"
+  expect sitting.respond("redo 6").lines() == [
+    "Safe. Ana goes from 440 to 600, and page A is stamped 6. That was lucky: the",
+    "page was torn, and only its image is sure to mend that.",
+  ]
+
+  for line in ["redo 14", "undo 2", "done"] { _ = sitting.respond(line) }
+  expect sitting.is_clean_pass()
+}
