@@ -192,8 +192,14 @@ pub fn can_skip(model: Model, skipped: Int) -> Bool {
   can_make_right(model, page, [skipped])
 }
 
+// The record is a change, and its page is torn or already holds it.
+pub fn Model.is_lucky_redo(self, lsn: Int) -> Bool {
+  page = @pages[@log[lsn - 1].page]
+  not @is_image(lsn) and (not page.is_whole or lsn <= page.stamp)
+}
+
 // Tries every safe order of steps on the page that redoes none of the skipped records.
-pub fn can_make_right(model: Model, page: Int, skipped: [Int]) -> Bool {
+pub fn can_make_right(model: Model, page: Int, skipped: [Int], allows_luck: Bool = true) -> Bool {
   var seen: List<Model> = [model], next = 0
   while next < seen.size {
     now = copy seen[next]
@@ -202,10 +208,12 @@ pub fn can_make_right(model: Model, page: Int, skipped: [Int]) -> Bool {
     for index, row in now.log {
       if row.page != page { continue }
       if not skipped.has(index + 1) and safe_redo(now, index + 1) is some(after) {
-        seen.push_unique(after)
+        if allows_luck or not now.is_lucky_redo(index + 1) { seen.push_unique(after) }
       }
 
-      if safe_undo(now, index + 1) is some(after) { seen.push_unique(after) }
+      if safe_undo(now, index + 1) is some(after) {
+        if allows_luck or now.pages[page].is_whole { seen.push_unique(after) }
+      }
     }
   }
 

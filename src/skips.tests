@@ -185,6 +185,7 @@ data Walk {
   sitting: Session,
   plain: Model,
   standing: List<Int> = [],
+  cautions: Int = 0,       // The replies that have had to speak of luck.
   writes_to_outage: Int?,  // This counts the write that's cut short, and goes on down from there.
 }
 
@@ -203,6 +204,8 @@ fn Walk.fails_in_next_write(edit self) -> Bool {
   @writes_to_outage = @writes_to_outage.map(count => count - 1)
   @writes_to_outage == 0
 }
+
+fn Walk.has_lost_power(self) -> Bool { @writes_to_outage is some(count) and count <= 0 }
 
 fn Walk.start_again(edit self, reply: Str) {
   expect reply.starts_with("Safe, but the power failed") and not reply.contains("<-")
@@ -227,12 +230,28 @@ fn Walk.skip(edit self, lsn: Int) {
       }
 
       expect reply.contains("{ending} The disk")
-      expect not wrong.is_empty() or (@writes_to_outage is some(count) and count <= 0)
+      expect not wrong.is_empty() or @has_lost_power()
     }
   } else {
     expect reply.starts_with("Safe.")
+    if @loses_last_sure_way(lsn) {
+      expect reply.ends_with(
+        ". Your skips now rely on luck: the page is torn, and only its image is sure to mend that."
+      )
+      @cautions += 1
+    } else {
+      expect not reply.contains("luck")
+    }
+
     @standing = skipped
   }
+}
+
+fn Walk.loses_last_sure_way(self, skipped: Int) -> Bool {
+  @plain.page_of(skipped) is some(page)
+    and not @plain.pages[page].is_whole
+    and model.can_make_right(@plain, page, @standing, allows_luck: false)
+    and not model.can_make_right(@plain, page, @standing + [skipped], allows_luck: false)
 }
 
 fn Walk.wrong_now(self, page: Int) -> List<Text> {
@@ -352,4 +371,43 @@ test "the same holds through an outage, which ends every skip" (seed: u64) {
   }
 
   expect walk.reply_to("done").starts_with("Recovered.") == walk.plain.is_right()
+}
+
+// For each of the book's writes, the power fails there, and the student then skips every record
+// twice, in a random order. Returns the number of cautions.
+fn skip_all_after_each_outage(trap: Trap, seed: u64) -> Int {
+  book = recovery.textbook_steps(Choice { trap, seed }.crashed_disk())
+  var rng = random.new(seed), cautions = 0
+  for number in 1..=book.sum(step => outage.writes_of(step).size) {
+    var walk = Walk(trap, seed, number)
+    for step in book {
+      if step is :redo(lsn) { walk.redo(lsn) }
+      if step is :undo(lsn) { walk.undo(lsn) }
+      if walk.has_lost_power() { break }
+    }
+
+    var records = List.filled_by(2 * walk.plain.log.size, index => 1 + index / 2)
+    rng.shuffle(edit records)
+    for lsn in records { walk.skip(lsn) }
+    cautions += walk.cautions
+  }
+
+  cautions
+}
+
+test "a skip gets a caution exactly when it takes a torn page's last way that needs no luck" (
+  seed: u64,
+) {
+  set_time_limit(120s)
+  _ = skip_all_after_each_outage(each(Trap.torn_page, Trap.perfect_storm), seed)
+}
+
+test "those sittings do come to rely on luck" {
+  set_time_limit(120s)
+  var cautions = 0
+  for seed in 0..20 {
+    cautions += skip_all_after_each_outage(:torn_page, u64(seed))
+  }
+
+  expect cautions > 0
 }
