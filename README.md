@@ -45,7 +45,7 @@ There's no answer key. A step is **safe** if the power could fail again during i
 
 `done` is accepted once the balances are right. If you've left an uncommitted update with no compensation, it warns of what a new write to that page and another crash would do to them. A warning isn't a mistake. A refused `done` names a record to redo or undo, and any that you have to redo first.
 
-Skips add up. One is refused if its page can't be made right without redoing that record or one whose skip stands. A redo takes its own record's skip back, and may reopen later ones on its page, which its reply lists after "Decide again".
+Skips add up. One is refused if its page can't be made right without redoing that record or one whose skip stands. A redo takes its own record's skip back, and may reopen later ones on its page, which its reply lists after "Decide again". A skip that leaves only a lucky way to mend a torn page is accepted, with a caution.
 
 With `--outage N`, from 1 to 99, the power really does fail again, once, during your Nth write. A redo is one write, and an undo is two: its compensation, and then its page. The outage may leave a torn compensation, or tear a page that has an image. Your marks and skips are forgotten, and you go on from the disk that's left. `solve` takes the option too, and it never changes the disk that an exercise starts with. An outage that has struck follows you to the smaller or the full exercise, at the first write of the same sort, if there is one.
 
@@ -106,7 +106,7 @@ It's also proved that a whole page or record reads back from its bytes as it was
 - The definitions that those checks use, of the traps, the mistakes and the committed balances, are only tested.
 
 **Only tested:**
-- Every verdict matches that of a separate, slow model that reads the raw bytes and searches every safe order. In random sittings, it also agrees on which skips stand, and which are blamed, reopened and marked.
+- Every verdict matches that of a separate, slow model that reads the raw bytes and searches every safe order. In random sittings, it also agrees on which skips stand, and which are blamed, reopened, marked and said to rely on luck.
 - The disk that an outage leaves is the model's, for each write of each safe step along random walks. The checks of verdicts and explanations also run after outages.
 - A simulated student who reads only the screen solves the exercises, from the start or after an outage, and students with a blind spot are caught by the matching trap, full or shrunken.
 - The trap that's announced, a mistake's name, and the records and stamps that explain a refusal or a safe skip, are true of the bytes. A student is told that a record has to be redone only if it can't be skipped. The balances that are foretold come true, even for a skipped image or an undo that's cut short.

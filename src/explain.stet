@@ -33,11 +33,12 @@ pub fn Explanation.sentences(self) -> List<Text> {
   @evidence + ["{@premise}, {losses.join(", and ")}."]
 }
 
-// What a step that was accepted did, or for a skip, why no redo is needed.
-pub fn safe_step(before: Database, step: Step, after: Database) -> Text {
+// What a step that was accepted did, or for a skip, why no redo is needed. `skips` are those that
+// stood before it.
+pub fn safe_step(before: Database, skips: [Lsn], step: Step, after: Database) -> Text {
   match step {
     :redo(lsn) => written(before, lsn, after)
-    :skip(lsn) => why_skip(before, lsn)
+    :skip(lsn) => safe_skip(before, skips, lsn)
     :undo(_) => "Logged compensation {after.log.size}. {written(before, after.log.size, after)}"
     :done => "Every page is right."
   }
@@ -53,6 +54,18 @@ fn written(before: Database, lsn: Lsn, after: Database) -> Text {
   effect = "{change.account.name()} goes from {from} to {to}, and page {name} is stamped {lsn}."
   if not before.pages[number].is_torn() { return effect }
   "{effect} That was lucky: the page was torn, and only its image is sure to mend that."
+}
+
+fn safe_skip(database: Database, skips: [Lsn], lsn: Lsn) -> Text {
+  reason = why_skip(database, lsn)
+  if not skips.has(lsn)
+      and database.log[lsn - 1].page() is some(number)
+      and safety.relies_on_luck(database, number, skips.list() + [lsn])
+      and not safety.relies_on_luck(database, number, skips) {
+    return "{reason} Your skips now rely on luck: the page is torn, and only its image is sure to mend that."
+  }
+
+  reason
 }
 
 pub fn why_skip(database: Database, lsn: Lsn) -> Text {

@@ -22,3 +22,12 @@ test "skipping a torn page's only image gets a caution, which isn't repeated" {
   for line in ["redo 14", "undo 2", "done"] { _ = sitting.respond(line) }
   expect sitting.is_clean_pass()
 }
+
+// The outage has torn page C. Its image is record 6, which lacks record 7.
+test "so does skipping a change that the page would need after its image" {
+  var sitting =
+    after(Choice { trap: :torn_page, seed: 0, outage: 3 }, ["redo 2", "redo 6", "redo 7"])
+  expect sitting.respond("skip 7").contains("now rely on luck")
+  expect sitting.respond("skip 6")
+    == "Safe. Page C can still reach the right balances without record 6.\n"
+}

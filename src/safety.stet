@@ -238,6 +238,22 @@ pub fn has_right_balances(database: Database, number: PageNumber) -> Bool {
   true
 }
 
+// The page is torn, and no way to make it right without the skipped records starts with an image.
+// Any other write to a torn page is a lucky one.
+pub fn relies_on_luck(database: Database, number: PageNumber, skipped: [Lsn]) -> Bool {
+  if not database.pages[number].is_torn() { return false }
+
+  for index, record in database.log {
+    if record is :image(pictured, _) and pictured == number and not skipped.has(index + 1) {
+      var rebuilt = copy database
+      recovery.redo(edit rebuilt, index + 1)
+      if can_finish_without(rebuilt, number, skipped) { return false }
+    }
+  }
+
+  true
+}
+
 // Searches for safe steps that make the page right without redoing any of the skipped records.
 fn can_finish_without(database: Database, number: PageNumber, skipped: [Lsn]) -> Bool {
   claim if has_logged_stamps(database) { result == can_finish(database, number, skipped) }

@@ -388,7 +388,7 @@ fn Session.decide(edit self, step: Step) -> Text {
     }
   }
 
-  var reply = "Safe. {explain.safe_step(before, step, @database)}"
+  var reply = "Safe. {explain.safe_step(before, skips_before, step, @database)}"
   reopened = skips_before.filter(lsn => step != :redo(lsn) and not @skips.has(lsn))
   if not reopened.is_empty() {
     reply.add(" Decide again: {view.numbers(reopened.sorted())}.")
