@@ -31,3 +31,22 @@ test "so does skipping a change that the page would need after its image" {
   expect sitting.respond("skip 6")
     == "Safe. Page C can still reach the right balances without record 6.\n"
 }
+
+test "redoing a change that the stamp covers says what the page now lacks" {
+  var sitting = after(Choice { trap: :interrupted_rollback, seed: 0 }, ["skip 11"])
+  expect sitting.respond("redo 4").lines() == [
+    "Safe. Beto goes from 500 to 475, and page A is stamped 4. That was lucky: its",
+    "stamp already covered record 4. It now lacks record 11. Decide again: 11.",
+  ]
+
+  expect sitting.respond("redo 11")
+    == "Safe. Beto goes from 475 to 500, and page A is stamped 11.\n"
+}
+
+test "what it lacks may be the student's own compensation" {
+  var sitting = after(Choice { trap: :uncommitted, seed: 1, scale: :small(none) }, ["undo 1"])
+  expect sitting.respond("redo 1").lines() == [
+    "Safe. Camila goes from 760 to 800, and page A is stamped 1. That was lucky: its",
+    "stamp already covered record 1. It now lacks record 2.",
+  ]
+}
