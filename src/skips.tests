@@ -209,6 +209,7 @@ fn Walk.has_lost_power(self) -> Bool { @writes_to_outage is some(count) and coun
 
 fn Walk.start_again(edit self, reply: Str) {
   expect reply.starts_with("Safe, but the power failed") and not reply.contains("<-")
+  @check_caution(reply, none)
   @standing.clear()
 }
 
@@ -234,24 +235,9 @@ fn Walk.skip(edit self, lsn: Int) {
     }
   } else {
     expect reply.starts_with("Safe.")
-    if @loses_last_sure_way(lsn) {
-      expect reply.ends_with(
-        ". Your skips now rely on luck: the page is torn, and only its image is sure to mend that."
-      )
-      @cautions += 1
-    } else {
-      expect not reply.contains("luck")
-    }
-
+    @check_caution(reply, @caution_for_skip(lsn))
     @standing = skipped
   }
-}
-
-fn Walk.loses_last_sure_way(self, skipped: Int) -> Bool {
-  @plain.page_of(skipped) is some(page)
-    and not @plain.pages[page].is_whole
-    and model.can_make_right(@plain, page, @standing, allows_luck: false)
-    and not model.can_make_right(@plain, page, @standing + [skipped], allows_luck: false)
 }
 
 fn Walk.wrong_now(self, page: Int) -> List<Text> {
@@ -289,6 +275,7 @@ fn Walk.redo(edit self, lsn: Int) {
   }
 
   expect reply.starts_with("Safe.") == (next is not none)
+  if next is not none { @check_caution(reply, @caution_for_redo(lsn)) }
   @plain = next else return
   @standing.retain(other => other != lsn)
 
@@ -317,7 +304,45 @@ fn Walk.undo(edit self, lsn: Int) {
   }
 
   expect reply.starts_with("Safe.") == (next is not none) and not reply.contains("Decide again")
+  if next is not none {
+    is_whole = @plain.pages[@plain.log[lsn - 1].page].is_whole
+    @check_caution(reply, if is_whole { none } else { mended_by_luck })
+  }
+
   @plain = next else return
+}
+
+const mended_by_luck = "That was lucky: the page was torn, and only its image is sure to mend that."
+
+fn Walk.caution_for_skip(self, lsn: Int) -> Text? {
+  page = try @plain.page_of(lsn)
+  if @plain.pages[page].is_whole
+      or not model.can_make_right(@plain, page, @standing, allows_luck: false)
+      or model.can_make_right(@plain, page, @standing + [lsn], allows_luck: false) {
+    return none
+  }
+
+  "Your skips now rely on luck: the page is torn, and only its image is sure to mend that."
+}
+
+fn Walk.caution_for_redo(self, lsn: Int) -> Text? {
+  if not @plain.is_lucky_redo(lsn) { return none }
+  page = @plain.log[lsn - 1].page
+  if not @plain.pages[page].is_whole { return mended_by_luck }
+
+  lacking = @plain.changes_after(page, lsn)
+  noun = if lacking.size == 1 { "record" } else { "records" }
+  "That was lucky: its stamp already covered record {lsn}. It now lacks {noun} {listed(lacking)}."
+}
+
+// The caution comes last, but for any "Decide again". With none, the reply doesn't speak of luck.
+fn Walk.check_caution(edit self, reply: Str, caution: Text?) {
+  if caution is some(words) {
+    expect reply.cut_text(" Decide again").0.ends_with(". {words}") and reply.count("luck") == 1
+    @cautions += 1
+  } else {
+    expect not reply.contains("luck")
+  }
 }
 
 fn listed(numbers: [Int]) -> Text { numbers.map(lsn => "{lsn}").join(", ") }
@@ -410,4 +435,23 @@ test "those sittings do come to rely on luck" {
   }
 
   expect cautions > 0
+}
+
+// Few steps in take_any_step are accepted writes, so it seldom gets as far as winding a page back.
+fn Walk.write_anything_safe(edit self, edit rng: Rng) {
+  var records = List.filled_by(@plain.log.size, index => index + 1)
+  rng.shuffle(edit records)
+  for lsn in records {
+    if model.safe_undo(@plain, lsn) is not none { return @undo(lsn) }
+    if model.safe_redo(@plain, lsn) is not none { return @redo(lsn) }
+  }
+}
+
+test "a write gets a caution exactly when it's lucky, with all that its page then lacks" (
+  seed: u64,
+) {
+  set_time_limit(120s)
+  var rng = random.new(seed)
+  var walk = Walk(each(Trap.all), seed, 1 + rng.below(40))
+  for _ in 0..40 { walk.write_anything_safe(edit rng) }
 }
