@@ -30,6 +30,7 @@
 - An accepted `done` warns of each page where undoing all the uncommitted updates that have no compensation would change a balance. The page's paragraph lists all those records, lowest first, and each account that would change, in the page's order, with its net gain or loss. The paragraphs follow the table of pages in page order, and then the book's rule is given once.
 - Undos may come in any order, because records hold amounts and each compensation names its update. Real ARIES undoes the newest first, and so do the hints.
 - A step that mends a torn page by luck is accepted, with a warning. No exercise starts with such a step on offer, but an outage may leave one.
+- An accepted redo of an update or a compensation that a whole page's stamp covered is lucky too. Unless the outage cuts it short, its reply says so before any "Decide again", and lists all the page's updates and compensations after its new stamp, lowest first.
 - An accepted skip's reply ends with "Your skips now rely on luck: …" if, with the skips that stand, it takes away a torn page's last way to be made right without a lucky step. Such a way starts with an image and, as in a skip's verdict, redoes no record whose skip now stands. So skipping a change after the image can take it away too. It isn't said again while the page relies on luck.
 - An accepted redo is one write, and an accepted undo is two: its compensation, and then its page. Nothing else writes. With `--outage N`, from 1 to 99, the power fails once, during write N. Every other write is all or nothing.
 - A compensation that's cut short keeps its first 8 bytes, the rest are zeros, and its page isn't written. A page that's cut short is left as it was, unless it has an image in the log. Then it gets its new balances under its old stamp and stored checksum, and is torn or whole as that checksum says.

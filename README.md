@@ -41,7 +41,7 @@ In an exercise, the steps are `redo N`, `skip N`, `undo N` and `done`. There are
 
 A `#` starts a comment anywhere, unless it begins the word after `redo`, `skip`, `undo`, their short forms or `bytes`, and a digit follows it, as in `undo #1`. A no-break space counts as a space.
 
-There's no answer key. A step is **safe** if the power could fail again during it or after it, and a textbook recovery would still reach the right balances.
+There's no answer key. A step is **safe** if the power could fail again during it or after it, and a textbook recovery would still reach the right balances. So a write to a torn page, or the redo of a change that the stamp already covers, can be safe by luck, and then the reply says so.
 
 `done` is accepted once the balances are right. If you've left an uncommitted update with no compensation, it warns of what a new write to that page and another crash would do to them. A warning isn't a mistake. A refused `done` names a record to redo or undo, and any that you have to redo first.
 
@@ -111,6 +111,7 @@ It's also proved that a whole page or record reads back from its bytes as it was
 - A simulated student who reads only the screen solves the exercises, from the start or after an outage, and students with a blind spot are caught by the matching trap, full or shrunken.
 - The trap that's announced, a mistake's name, and the records and stamps that explain a refusal or a safe skip, are true of the bytes. A student is told that a record has to be redone only if it can't be skipped. The balances that are foretold come true, even for a skipped image or an undo that's cut short.
 - A student who does what each refused `done` says, starting with any "First redo", has none of those steps refused, and finishes.
+- A redo or an undo is called lucky exactly when the model finds it so, and the records that its page then lacks are the model's.
 - A page is warned of only if a new write and a crash would spoil it, and the records, gains and losses are those that the model then finds.
 - An exercise says that it couldn't keep a mistake exactly when a simulated student who follows the book finds no way to make it, on the crashed disk or the one that the outage leaves.
 - Random sittings have the same disks, verdicts, hints and explanations with and without `--trim`. The transactions that are left out, and that come back, are the model's, and a hint never advises a record that the student hasn't been shown.

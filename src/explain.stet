@@ -52,8 +52,13 @@ fn written(before: Database, lsn: Lsn, after: Database) -> Text {
   from = before.pages[number].balances[change.account.slot]
   to = after.pages[number].balances[change.account.slot]
   effect = "{change.account.name()} goes from {from} to {to}, and page {name} is stamped {lsn}."
-  if not before.pages[number].is_torn() { return effect }
-  "{effect} That was lucky: the page was torn, and only its image is sure to mend that."
+  if before.pages[number].is_torn() {
+    return "{effect} That was lucky: the page was torn, and only its image is sure to mend that."
+  }
+
+  if lsn > before.pages[number].stamp { return effect }
+  lacking = records_text(recovery.changes_after(after.log, number, lsn))
+  "{effect} That was lucky: its stamp already covered record {lsn}. It now lacks {lacking}."
 }
 
 fn safe_skip(database: Database, skips: [Lsn], lsn: Lsn) -> Text {
