@@ -185,6 +185,8 @@ data Walk {
   sitting: Session,
   plain: Model,
   standing: List<Int> = [],
+  redos: List<Int> = [],  // The accepted ones since any outage, in order.
+  undos: List<Int> = [],
   cautions: Int = 0,       // The replies that have had to speak of luck.
   writes_to_outage: Int?,  // This counts the write that's cut short, and goes on down from there.
 }
@@ -211,6 +213,8 @@ fn Walk.start_again(edit self, reply: Str) {
   expect reply.starts_with("Safe, but the power failed") and not reply.contains("<-")
   @check_caution(reply, none)
   @standing.clear()
+  @redos.clear()
+  @undos.clear()
 }
 
 fn Walk.reply_to(edit self, line: Str) -> Text { @sitting.respond(line).words().list().join(" ") }
@@ -277,6 +281,7 @@ fn Walk.redo(edit self, lsn: Int) {
   expect reply.starts_with("Safe.") == (next is not none)
   if next is not none { @check_caution(reply, @caution_for_redo(lsn)) }
   @plain = next else return
+  @redos.push(lsn)
   @standing.retain(other => other != lsn)
 
   page = @plain.page_of(lsn) else panic("the record was redone")
@@ -310,6 +315,7 @@ fn Walk.undo(edit self, lsn: Int) {
   }
 
   @plain = next else return
+  @undos.push(lsn)
 }
 
 const mended_by_luck = "That was lucky: the page was torn, and only its image is sure to mend that."
@@ -363,13 +369,38 @@ fn Walk.marked(edit self, word: Str) -> List<Int> {
   rows.map(row => row.words().first()?.to_int() else panic("a row starts with its number"))
 }
 
+fn Walk.is_on_page(self, lsn: Int) -> Bool {
+  page = @plain.pages[@plain.log[lsn - 1].page]
+  page.is_whole and lsn <= page.stamp
+}
+
+fn Walk.is_taken_back(self, lsn: Int) -> Bool {
+  at = @plain.log.find_where(row => row.kind == 'R' and row.numbers[1] == lsn) else return false
+  @is_on_page(at + 1)
+}
+
+// The record has been redone, and no earlier one of its page has been since.
+fn Walk.has_lasting_redo(self, lsn: Int) -> Bool {
+  @redos.last_where(other => other <= lsn and @plain.page_of(other) == @plain.page_of(lsn)) == lsn
+}
+
+fn Walk.check_marks(edit self) {
+  (redone, undone) = (@marked("redone"), @marked("undone"))
+  expect redone.all(lsn => @is_on_page(lsn)) and undone.all(lsn => @is_taken_back(lsn))
+
+  // And none is missing.
+  records = List.filled_by(@plain.log.size, index => index + 1)
+  expect undone == records.filter(lsn => @undos.has(lsn) and @is_taken_back(lsn))
+  expect redone == records.filter(lsn => @has_lasting_redo(lsn) and not undone.has(lsn))
+  expect @marked("skipped") == @standing.filter(lsn => not redone.has(lsn) and not undone.has(lsn))
+}
+
 test "show marks just the skips that stand, unless they're marked redone or undone" (seed: u64) {
   set_time_limit(120s)
   var walk = Walk(each(Trap.all), seed), rng = random.new(seed)
   for _ in 0..50 {
     walk.take_any_step(edit rng)
-    written = walk.marked("redone") + walk.marked("undone")
-    expect walk.marked("skipped") == walk.standing.filter(lsn => not written.has(lsn))
+    walk.check_marks()
   }
 }
 
@@ -391,8 +422,7 @@ test "the same holds through an outage, which ends every skip" (seed: u64) {
   for _ in 0..120 {
     walk.take_any_step(edit rng)
     for page in 0..3 { expect model.can_make_right(walk.plain, page, walk.standing) }
-    written = walk.marked("redone") + walk.marked("undone")
-    expect walk.marked("skipped") == walk.standing.filter(lsn => not written.has(lsn))
+    walk.check_marks()
   }
 
   expect walk.reply_to("done").starts_with("Recovered.") == walk.plain.is_right()
@@ -454,4 +484,19 @@ test "a write gets a caution exactly when it's lucky, with all that its page the
   var rng = random.new(seed)
   var walk = Walk(each(Trap.all), seed, 1 + rng.below(40))
   for _ in 0..40 { walk.write_anything_safe(edit rng) }
+}
+
+test "every mark is true of the disk, however often its page is wound back" (seed: u64) {
+  set_time_limit(120s)
+  var rng = random.new(seed)
+  var walk = Walk(each(Trap.all), seed, 1 + rng.below(40))
+  for _ in 0..50 {
+    if rng.below(3) == 0 {
+      walk.take_any_step(edit rng)
+    } else {
+      walk.write_anything_safe(edit rng)
+    }
+
+    walk.check_marks()
+  }
 }
