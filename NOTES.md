@@ -18,11 +18,14 @@
 12. `--trim` changes no disk, verdict, hint or exit code.
 13. Every record is in the log table under its own number, or belongs to a transaction that the line under the table names. No row vanishes while I work.
 14. If I do what a refused `done` says, starting with any "First redo", no step is refused. If the power fails on the way, I start again from the evidence.
+15. A mark is always true of the disk in front of me.
 
 ## Other rules
 - A safe step has to survive a second crash. So one shortcut is refused although its final balances are right: jumping a page's stamp over an uncommitted change that the page never got. A second recovery would undo that change, and take money that was never paid.
 - A skip is safe if the record's page can still be made right without redoing that record, or any whose skip stands. It says nothing about undoing it, and never changes the verdict on a redo, an undo or `done`.
 - An accepted skip stands until its record is redone, the skip is reopened or the power fails. A refused one doesn't stand. `show` marks it all that time, unless the record is marked redone or undone.
+- A record that the student has redone is marked redone until its page is wound back to an earlier record. That goes for an image too.
+- An update that they've undone is marked undone whenever its page's stamp covers its compensation. At other times it has the mark that it would have without the undo: redone, skipped or none.
 - A skip that's unsafe by itself is explained as if it were the only one. Any other unsafe skip is `skipped-all`. Its explanation lists the record with the fewest standing skips that make it unsafe, and every account on the page that's wrong now. On a tie, the list whose first differing number is lower wins, so 1, 5 comes before 2, 3.
 - An accepted redo reopens the standing skips of all its page's later records if it redoes an image, or leaves the page needing a skipped record. The reply then ends with their numbers, as in "Decide again: 5, 9.", even for a record that was marked redone or undone.
 - An uncommitted change that never reached its page may be left out altogether, if nothing later has to be written to that page. `done` is then accepted and isn't a mistake, but may warn.

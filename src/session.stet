@@ -24,13 +24,16 @@ const power_failed =
 
 pub type Status = playing | finished | quit
 
+type Mark = undone | redone | skipped
+
 data FirstMistake { number: Int, step: Step, mistake: Mistake }
 
 pub type Session {
   choice: Choice,
   database: Database,
   skips: List<Lsn> = [],             // The records whose skips stand.
-  marks: Map<Lsn, Text> = Map(),     // Those that are redone or undone.
+  redone: List<Lsn> = [],            // Those that the student has redone, and not wound back since.
+  undone: List<Lsn> = [],            // Those that they've undone, whatever the page holds now.
   left_out: List<Transaction> = [],  // The transactions that the log table is trimmed of.
   verdicts: ProofOnly<List<Verdict>> = proof_only([]),
   decisions: Int = 0,
@@ -212,7 +215,8 @@ spec fn is_as_outage_left_it(before: Session, after: Session, step: Step, write:
   before.cut_short is none
     and after.cut_short == write
     and after.skips.is_empty()
-    and after.marks.is_empty()
+    and after.redone.is_empty()
+    and after.undone.is_empty()
     and if outage.disk_left(before.database, step, write) returns left { after.database == left }
 }
 
@@ -315,9 +319,23 @@ fn Session.hint(edit self) -> Text {
 fn Session.evidence(self) -> Text { "{view.pages(@database)}\n{@log_table()}" }
 
 fn Session.log_table(self) -> Text {
-  var marks = copy @marks
-  for lsn in @skips { _ = marks.get_or_insert(lsn, "skipped") }
+  var marks = Map<Lsn, Text>()
+  for lsn in @undone + @redone + @skips {
+    if @mark(lsn) is some(mark) { marks[lsn] = mark.name }
+  }
+
   view.log(@database, marks, @left_out)
+}
+
+fn Session.mark(self, lsn: Lsn) -> Mark? {
+  if @undone.has(lsn)
+      and recovery.compensation_for(@database.log, lsn) is some(compensation)
+      and compensation <= @database.pages[mistakes.page_of(@database, compensation)].stamp {
+    return :undone
+  }
+
+  if @redone.has(lsn) { return :redone }
+  if @skips.has(lsn) { :skipped } else { none }
 }
 
 fn Session.has_record(self, lsn: Lsn) -> Bool { 1 <= lsn <= @database.log.size }
@@ -370,7 +388,8 @@ fn Session.decide(edit self, step: Step) -> Text {
     @database = outage.disk_left(before, step, write)
     @cut_short = write
     @skips.clear()
-    @marks.clear()
+    @redone.clear()
+    @undone.clear()
     @left_out = trimming.still_finished(@database, @left_out)
     proof progress.starts_with_no_dead_end(@database)
     return "{power_failed}\n{@evidence()}"
@@ -381,7 +400,7 @@ fn Session.decide(edit self, step: Step) -> Text {
   match step {
     :redo(lsn) => @mark_redone(lsn)
     :skip(_) => {}
-    :undo(lsn) => @marks[lsn] = "undone"
+    :undo(lsn) => @undone.push(lsn)
     :done => {
       @status = :finished
       return recovered(@database)
@@ -411,12 +430,10 @@ fn recovered(database: Database) -> Text {
 }
 
 fn Session.mark_redone(edit self, lsn: Lsn) {
-  // An image winds its page back, so the changes after it no longer count as redone.
-  for later in recovery.changes_after(@database.log, mistakes.page_of(@database, lsn), lsn) {
-    if @marks.get(later) != "undone" { _ = @marks.swap_remove(later) }
-  }
-
-  if @marks.get(lsn) != "undone" { @marks[lsn] = "redone" }
+  // A redo may wind its page back, and then the page's later records no longer count as redone.
+  number = mistakes.page_of(@database, lsn)
+  @redone.retain(other => other < lsn or mistakes.page_of(@database, other) != number)
+  @redone.push(lsn)
 }
 
 fn Session.refuse(edit self, step: Step) -> Text {
