@@ -243,12 +243,14 @@ pub fn has_right_balances(database: Database, number: PageNumber) -> Bool {
 pub fn relies_on_luck(database: Database, number: PageNumber, skipped: [Lsn]) -> Bool {
   if not database.pages[number].is_torn() { return false }
 
-  for index, record in database.log {
-    if record is :image(pictured, _) and pictured == number and not skipped.has(index + 1) {
-      var rebuilt = copy database
-      recovery.redo(edit rebuilt, index + 1)
-      if can_finish_without(rebuilt, number, skipped) { return false }
-    }
+  images = recovery.find_all(database.log, (lsn, record) => {
+    record is :image(pictured, _) and pictured == number and not skipped.has(lsn)
+  })
+
+  for image in images {
+    var rebuilt = copy database
+    recovery.redo(edit rebuilt, image)
+    if can_finish_without(rebuilt, number, skipped) { return false }
   }
 
   true
