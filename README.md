@@ -74,6 +74,7 @@ A shrunken exercise always has its trap, but may have no room for the mistake th
 - It's finished only when every page is whole, and every account holds its opening balance plus its committed changes. This and the one before rest on the checks of each exercise and each outage, below.
 - If a new write and another crash would spoil a balance, an accepted `done` ends with a warning. A new write here is one update, by a new transaction that commits, which reaches its page.
 - Each step gets the judge's verdict once, and the sitting goes on from the disk and the skips that the judge leaves, unless the outage cuts that step short. A refusal's reply begins with `UNSAFE:`. The count of unsafe steps and the first mistake follow from those verdicts, since the last `shrink` if there was one.
+- A record is marked redone only while its page is whole and its stamp covers that record, undone only while the stamp covers its compensation, and skipped only while its skip stands.
 - The power fails once, in the accepted step that makes write N, counting from the last `shrink` if there was one. The reply begins by saying so, and no skip or mark is left.
 - Unless input or output fails, `play` exits with 0 exactly when every verdict was safe, the last was on `done`, and `shrink` never switched to a smaller exercise. Otherwise it exits with 1. So one that you start with `--small` or `--keep` can be passed.
 - `shrink` either changes nothing, or starts again with the same trap and a shorter log than the current exercise began with.
@@ -95,6 +96,7 @@ It's also proved that a whole page or record reads back from its bytes as it was
 - "Recover" means the formula in src/textbook.stet. "Can be made right" means safe redos and then undos, as src/plans.stet defines it. That these are the right definitions, and that no other order does better, is tested against the model below.
 - Reading input is only tested: turning the command line's trap, seed and options into a choice of exercise, parsing a line, and telling a step from a slip like `redo 99`, which gets no verdict.
 - Of the replies, they cover just the first word of a refusal or a finish, the words with which `shrink` declines, and that an outage's first line and a warning's last line are there. All other wording, and printing, is only tested.
+- For marks, they cover the one that's chosen for a record. That the table shows it, and that no redo or undo lacks the mark that it's due, is only tested.
 - For `--trim`, they cover the sitting's list of transactions to leave out. That the table on the screen and the line under it follow that list is only tested.
 
 **Checked on every call,** with a proof that the check can't be bypassed:

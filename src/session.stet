@@ -65,6 +65,9 @@ pub type Session {
     }
   }
 
+  // A redo counts only while its page holds it.
+  claim every lsn in @redone { textbook.is_on_page(@database, lsn) }
+
   // The table never leaves out a record that the book would redo or undo.
   claim every transaction in @left_out { textbook.needs_no_work(@database, transaction) }
   claim @choice.scale == :trimmed or @left_out.is_empty()
@@ -328,14 +331,26 @@ fn Session.log_table(self) -> Text {
 }
 
 fn Session.mark(self, lsn: Lsn) -> Mark? {
+  // A mark is true of the disk as it is now.
+  claim match result {
+    some(:undone) => textbook.is_taken_back(@database, lsn)
+    some(:redone) => textbook.is_on_page(@database, lsn)
+    some(:skipped) => @skips.has(lsn)
+    none => not @skips.has(lsn) and not @redone.has(lsn)
+  }
+
   if @undone.has(lsn)
       and recovery.compensation_for(@database.log, lsn) is some(compensation)
-      and compensation <= @database.pages[mistakes.page_of(@database, compensation)].stamp {
+      and is_covered(@database, compensation) {
     return :undone
   }
 
   if @redone.has(lsn) { return :redone }
   if @skips.has(lsn) { :skipped } else { none }
+}
+
+fn is_covered(database: Database, lsn: Lsn) -> Bool {
+  lsn <= database.pages[mistakes.page_of(database, lsn)].stamp
 }
 
 fn Session.has_record(self, lsn: Lsn) -> Bool { 1 <= lsn <= @database.log.size }
@@ -398,7 +413,11 @@ fn Session.decide(edit self, step: Step) -> Text {
   left_out_before = @left_out.size
   @left_out = trimming.still_finished(@database, @left_out)
   match step {
-    :redo(lsn) => @mark_redone(lsn)
+    :redo(lsn) => {
+      // It may have wound its page back, past some records that were redone.
+      @redone.retain(other => is_covered(@database, other))
+      @redone.push_unique(lsn)
+    }
     :skip(_) => {}
     :undo(lsn) => @undone.push(lsn)
     :done => {
@@ -427,13 +446,6 @@ fn recovered(database: Database) -> Text {
   reply.add("\n")
   for warning in warnings { reply.add(wrapped(warning)) }
   reply + by_the_book
-}
-
-fn Session.mark_redone(edit self, lsn: Lsn) {
-  // A redo may wind its page back, and then the page's later records no longer count as redone.
-  number = mistakes.page_of(@database, lsn)
-  @redone.retain(other => other < lsn or mistakes.page_of(@database, other) != number)
-  @redone.push(lsn)
 }
 
 fn Session.refuse(edit self, step: Step) -> Text {

@@ -32,6 +32,23 @@ pub spec fn is_ready_for(database: Database, page: disk.PageNumber, lsn: Int) ->
     }
 }
 
+// The record's page is whole, and its stamp covers the record.
+pub spec fn is_on_page(database: Database, lsn: Int) -> Bool {
+  1 <= lsn <= database.log.size
+    and database.log[lsn - 1].page() is some(page)
+    and database.pages[page].bad_checksum is none
+    and lsn <= database.pages[page].stamp
+}
+
+// The record has a compensation, which its page's stamp covers.
+pub spec fn is_taken_back(database: Database, lsn: Int) -> Bool {
+  any index, record in database.log {
+    record is :compensation(change, undoes)
+      and undoes == lsn
+      and index + 1 <= database.pages[change.account.page].stamp
+  }
+}
+
 // No page was written before its log record.
 pub spec fn has_logged_stamps(database: Database) -> Bool {
   every page in database.pages { page.stamp <= database.log.size }
