@@ -1,7 +1,7 @@
 # Notes
 
 ## Open questions about the spec
-- Should `--trim` do less on a disk with images? By the starting stamps alone, it would hide updates that have to be redone after an image, against rules 1 and 11. So it keeps or brings back just those transactions, as "Other rules" says. Never leaving out an update that follows an image of its page would mean that no row comes back, but would trim fewer of the longest exercises.
+None.
 
 ## Rules that must always hold
 1. I can solve every exercise from what the screen shows me.

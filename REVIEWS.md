@@ -1,5 +1,7 @@
 # Reviews
 
+The owner has settled every question in these two reviews. NOTES.md and README.md have the rules that hold now.
+
 ## 2027-01-07, at 1d1ed63
 **No bug found.**
 
