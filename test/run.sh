@@ -72,3 +72,17 @@ test "$(tail -n 1 out)" = 'No mistakes.'
 test "$(grep -c '^Left out as finished: T1\.$' out)" = 1
 test "$(grep -c ' T1   commit$' out)" = 1
 test "$(tail -n 1 out)" = 'No mistakes.'
+
+# A long sitting of lucky redos, after a step with 1 MB of no-break spaces and a comment of 10 MB.
+{
+  printf undo
+  yes "$(printf '\302\240')" | head -n 500000 | tr -d '\n'
+  printf '#1'
+  head -c 10000000 /dev/zero | tr '\0' '#'
+  echo
+  yes "$(printf 'redo 1\nredo 2')" | head -n 50000
+  printf 'show\ndone\n'
+} > steps
+"$PROGRAM" play uncommitted 1 --small < steps > out
+test "$(grep -c 'It now lacks record 2\.$' out)" = 25000
+test "$(grep -c '<- undone$' out)" = 1
