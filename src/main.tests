@@ -32,6 +32,13 @@ test "a wrong command line exits with 2" with scenarios {
   })
 }
 
+test "an unknown trap is reported as the TRAP operand" with scenarios {
+  with_tool(() => {
+    result = run_command("play torn 7")
+    expect result.exit_code == 2 and result.stdout == "" and result.stderr.contains("TRAP")
+  })
+}
+
 test "output that can't be written exits with 3" with scenarios {
   with_tool(() => {
     process = start_command("list")
