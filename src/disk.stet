@@ -82,6 +82,8 @@ pub fn Record.is_torn_compensation(self) -> Bool {
   self is :torn(bytes) and apparent_record(bytes) is some(:compensation(_, _))
 }
 
+pub fn Database.has_record(self, lsn: Lsn) -> Bool { 1 <= lsn <= @log.size }
+
 pub fn balance_offset(slot: Slot) -> Size { sector_size * (slot + 2) - 2 }
 
 // The checksum that a page with these bytes ought to have.

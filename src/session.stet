@@ -1,12 +1,12 @@
 // One sitting at the trainer. It takes a line and returns the reply, and uses no ports.
-import unicode/wrapping
-import ./choice { Choice, Scale, spelled }
+import ./choice { Choice, Scale }
 import ./disk { Database, Lsn, Transaction }
 import ./explain
 import ./mistakes { Mistake }
 import ./outage { Write }
 import ./progress
 import ./recovery { Step }
+import ./replies
 import ./request
 import ./safety
 import ./textbook
@@ -15,18 +15,11 @@ import ./tutor
 import ./verdicts { Verdict, are_all_safe, end_with_done, is_first_unsafe, writes_in }
 import ./view
 
-const help_page: Str = embed "help.txt"
-const line_width = 79
-const by_the_book = "By the book, every uncommitted update is redone if missing, and then undone.\n"
-
-const power_failed =
-  "Safe, but the power failed during that step. This is what the disk holds now.\n"
-
 pub type Status = playing | finished | quit
 
 type Mark = undone | redone | skipped
 
-data FirstMistake { number: Int, step: Step, mistake: Mistake }
+pub data FirstMistake { number: Int, step: Step, mistake: Mistake }
 
 pub type Session {
   choice: Choice,
@@ -112,17 +105,13 @@ pub fn Session.is_clean_pass(self) -> Bool {
 pub spec fn Session.can_still_pass(self) -> Bool { @first_mistake is none and not @has_shrunk }
 
 pub fn Session.opening(self) -> Text {
-  var heading = "Exercise {@choice}\n"
-  if @choice.scale is :small(some(mistake)) and not @has_room_for(mistake) {
-    heading.add("This exercise has the trap, but I couldn't keep {spelled(mistake.name)} in it.\n")
+  not_kept: Mistake? = if @choice.scale is :small(some(mistake)) and not @has_room_for(mistake) {
+    mistake
+  } else {
+    none
   }
 
-  heading
-    + wrapped(
-      "The power failed, and this is what the disk holds. The trap: {@choice.trap.summary}."
-    )
-    + "\n{@evidence()}\n"
-    + "Type redo N, skip N or undo N for a record, and then done. New here? Type help.\n"
+  replies.opening(@choice, not_kept, @evidence())
 }
 
 // Whether a fresh sitting has room for the mistake, before the worked solution's outage or after
@@ -155,29 +144,29 @@ pub fn Session.respond(edit self, line: Str) -> Text {
 
   claim if @unsafe_decisions > old @unsafe_decisions { result.starts_with("UNSAFE: ") }
   claim if @status == :finished and old @status == :playing { result.starts_with("Recovered. ") }
-  claim if @cut_short is not none and old @cut_short is none { result.starts_with(power_failed) }
+  claim if @cut_short is not none and old @cut_short is none {
+    result.starts_with(replies.power_failed)
+  }
 
   // Nobody finishes unwarned with a database that a new write and a crash would spoil.
   claim if @status == :finished and old @status == :playing {
-    textbook.is_settled(@database.log) or result.ends_with(by_the_book)
+    textbook.is_settled(@database.log) or result.ends_with(replies.by_the_book)
   }
 
   // No row vanishes while the student works.
   claim every transaction in @left_out { (old @left_out).has(transaction) }
 
   if @status != :playing { return "" }
-  asked = request.parse(line) else return "I don't know that one. Try redo 3, or type help.\n"
+  asked = request.parse(line) else return replies.not_understood
   match asked {
     :step(step) => return @decide(step)
     :show => return @evidence()
     :hex => return view.hex_dump(@database)
     :page_bytes(number) => return view.page_bytes(@database, number)
-    :record_bytes(lsn) => {
-      return if @has_record(lsn) { view.record_bytes(@database, lsn) } else { @no_such_record() }
-    }
+    :record_bytes(lsn) => return replies.record_bytes(@database, lsn)
     :hint => return @hint()
     :shrink => return @shrink()
-    :help => return help_page
+    :help => return replies.help_page
     :quit => @status = :quit
     :nothing => {}
   }
@@ -231,36 +220,21 @@ spec fn is_as_judge_left_it(before: Session, after: Session, step: Step) -> Bool
 
 pub fn Session.closing(self) -> Text {
   if @status == :finished and @choice.outage is not none and @cut_short is none {
-    writes = @writes.with_noun("write", "writes")
-    return "The outage never came, since you made {writes}.\n{@report()}"
+    return replies.outage_never_came(@writes) + @report()
   }
 
   @report()
 }
 
 fn Session.report(self) -> Text {
-  progress = if @status == :finished { "Finished" } else { "Not finished" }
+  is_finished = @status == :finished
   if @first_mistake is some(first) {
-    count = @unsafe_decisions.with_noun("unsafe step", "unsafe steps")
-    summary = wrapped(
-      "{progress}, with {count}. The first was step {first.number}, {first.step}, which {first.mistake.title}."
-    )
-    if @smaller() is some(smaller) {
-      return summary + invitation("To try a smaller one with the same trap", smaller.choice)
-    }
-
-    return summary + invitation("To start again", @choice)
+    smaller = @smaller()?.choice
+    return replies.closing_after_mistake(is_finished, @unsafe_decisions, first, @choice, smaller)
   }
 
-  if @status != :finished { return invitation("Not finished. To start again", @choice) }
-  praise: Text = if @hints == 0 {
-    "No mistakes."
-  } else {
-    "No mistakes, with {@hints.with_noun("hint", "hints")}."
-  }
-
-  if @choice.scale is :full | :trimmed { return "{praise}\n" }
-  invitation("{praise} Now try the full exercise", @offer(:full))
+  if not is_finished { return replies.unfinished_closing(@choice) }
+  replies.clean_closing(@hints, if @choice.scale is :small(_) { @offer(:full) } else { none })
 }
 
 // This exercise at another scale. An outage that has struck moves to where the student will meet it
@@ -270,8 +244,6 @@ fn Session.offer(self, scale: Scale) -> Choice {
   sort = @cut_short else return offered
   Choice { ..offered, outage: outage.first_write(offered.crashed_disk(), sort) }
 }
-
-fn invitation(words: Str, choice: Choice) -> Text { "{words}:\n  recover play {choice}\n" }
 
 // A fresh sitting at this exercise's trap and the student's first mistake, if its log is shorter.
 fn Session.smaller(self) -> Session? {
@@ -302,21 +274,16 @@ fn Session.shrink(edit self) -> Text {
   claim (@has_shrunk and is_shrunk_from(self, old self))
     or (identical(self, old self) and result == "I can't shrink this exercise any further.\n")
 
-  smaller = @smaller() else return "I can't shrink this exercise any further.\n"
-  records = smaller.database.log.size.with_noun("record", "records")
-  var news = "Shrunk to {records}, with the same trap."
-  if @first_mistake is some(first) and smaller.has_room_for(first.mistake) {
-    news.add(" It still has room for a step that {first.mistake.title}, as yours did.")
-  }
-
+  smaller = @smaller() else return replies.cannot_shrink
+  mistake = @first_mistake?.mistake
+  kept = if mistake is some(made) and smaller.has_room_for(made) { mistake } else { none }
   self = Session { ..smaller, has_shrunk: true }
-  "{wrapped(news)}\n{@opening()}"
+  replies.shrunk(@database.log.size, kept) + @opening()
 }
 
 fn Session.hint(edit self) -> Text {
   @hints += 1
-  advice = tutor.hint(@database)
-  wrapped("Try {advice.step}. {advice.reason}")
+  replies.hint(tutor.hint(@database))
 }
 
 fn Session.evidence(self) -> Text { "{view.pages(@database)}\n{@log_table()}" }
@@ -353,12 +320,6 @@ fn is_covered(database: Database, lsn: Lsn) -> Bool {
   lsn <= database.pages[mistakes.page_of(database, lsn)].stamp
 }
 
-fn Session.has_record(self, lsn: Lsn) -> Bool { 1 <= lsn <= @database.log.size }
-
-fn Session.no_such_record(self) -> Text {
-  "There's no such record. The log ends at record {@database.log.size}.\n"
-}
-
 fn Session.decide(edit self, step: Step) -> Text {
   proved require @status == :playing
   claim has_judged(old self, self, step)
@@ -372,24 +333,14 @@ fn Session.decide(edit self, step: Step) -> Text {
   }
 
   // The reply says so when the step is cut short, when it's refused, and when it ends the sitting.
-  claim if @cut_short != old @cut_short { result.starts_with(power_failed) }
+  claim if @cut_short != old @cut_short { result.starts_with(replies.power_failed) }
   claim if @unsafe_decisions > old @unsafe_decisions { result.starts_with("UNSAFE: ") }
   claim if @status == :finished { result.starts_with("Recovered. ") }
   claim if @status == :finished {
-    textbook.is_settled(@database.log) or result.ends_with(by_the_book)
+    textbook.is_settled(@database.log) or result.ends_with(replies.by_the_book)
   }
 
-  if not safety.applies(@database, step) {
-    if step is :redo(lsn) | :undo(lsn) and @has_record(lsn) {
-      if @database.log[lsn - 1].is_torn_compensation() {
-        return "Record {lsn} has a bad checksum, so it counts for nothing.\n"
-      }
-
-      return "Record {lsn} changes no balance, so that step would do nothing.\n"
-    }
-
-    return @no_such_record()
-  }
+  if not safety.applies(@database, step) { return replies.slip(@database, step) }
 
   before = copy @database
   skips_before = copy @skips
@@ -407,7 +358,7 @@ fn Session.decide(edit self, step: Step) -> Text {
     @undone.clear()
     @left_out = trimming.still_finished(@database, @left_out)
     proof progress.starts_with_no_dead_end(@database)
-    return "{power_failed}\n{@evidence()}"
+    return "{replies.power_failed}\n{@evidence()}"
   }
 
   left_out_before = @left_out.size
@@ -422,30 +373,15 @@ fn Session.decide(edit self, step: Step) -> Text {
     :undo(lsn) => @undone.push(lsn)
     :done => {
       @status = :finished
-      return recovered(@database)
+      return replies.recovered(@database)
     }
   }
 
-  var reply = "Safe. {explain.safe_step(before, skips_before, step, @database)}"
   reopened = skips_before.filter(lsn => step != :redo(lsn) and not @skips.has(lsn))
-  if not reopened.is_empty() {
-    reply.add(" Decide again: {view.numbers(reopened.sorted())}.")
-  }
+  reply = replies.accepted(explain.safe_step(before, skips_before, step, @database), reopened)
 
   // The student may need the rows that have come back, and has never seen them.
-  if @left_out.size < left_out_before { return wrapped(reply) + @log_table() }
-  wrapped(reply)
-}
-
-fn recovered(database: Database) -> Text {
-  var reply =
-    "Recovered. Every account has its committed changes, and no others.\n{view.pages(database)}"
-  warnings = explain.warnings(database)
-  if warnings.is_empty() { return reply }
-
-  reply.add("\n")
-  for warning in warnings { reply.add(wrapped(warning)) }
-  reply + by_the_book
+  if @left_out.size < left_out_before { reply + @log_table() } else { reply }
 }
 
 fn Session.refuse(edit self, step: Step) -> Text {
@@ -459,21 +395,5 @@ fn Session.refuse(edit self, step: Step) -> Text {
     @first_mistake = FirstMistake { number: @decisions, step, mistake: explanation.mistake }
   }
 
-  var reply = "UNSAFE: {step} {explanation.mistake.title}.\n"
-  for sentence in explanation.sentences() { reply.add(wrapped(sentence, "  - ")) }
-  reply + "The disk is unchanged. Try another step, or type shrink for a smaller exercise.\n"
-}
-
-// Breaks a paragraph into lines. The first starts with `lead`, and the rest line up under it.
-fn wrapped(paragraph: Str, lead: Str = "") -> Text {
-  var text = ""
-  for index, line in wrapping.at_spaces(
-    paragraph,
-    F64(line_width - lead.size),
-    word => F64(word.size),
-  ) {
-    text.add(if index == 0 { "{lead}{line}\n" } else { "{" ".repeat(lead.size)}{line}\n" })
-  }
-
-  text
+  replies.refused(step, explanation)
 }
