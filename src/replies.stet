@@ -5,7 +5,7 @@ import ./disk { Database, Lsn }
 import ./explain { Explanation }
 import ./mistakes { Mistake }
 import ./recovery { Step }
-import ./session { FirstMistake }
+import ./tally { FirstMistake }
 import ./tutor { Advice }
 import ./view
 

@@ -9,17 +9,16 @@ import ./recovery { Step }
 import ./replies
 import ./request
 import ./safety
+import ./tally { Tally }
 import ./textbook
 import ./trimming
 import ./tutor
-import ./verdicts { Verdict, are_all_safe, end_with_done, is_first_unsafe, writes_in }
+import ./verdicts { Verdict, are_all_safe, end_with_done }
 import ./view
 
 pub type Status = playing | finished | quit
 
 type Mark = undone | redone | skipped
-
-pub data FirstMistake { number: Int, step: Step, mistake: Mistake }
 
 pub type Session {
   choice: Choice,
@@ -28,12 +27,8 @@ pub type Session {
   redone: List<Lsn> = [],            // Those that the student has redone, and not wound back since.
   undone: List<Lsn> = [],            // Those that they've undone, whatever the page holds now.
   left_out: List<Transaction> = [],  // The transactions that the log table is trimmed of.
-  verdicts: ProofOnly<List<Verdict>> = proof_only([]),
-  decisions: Int = 0,
-  unsafe_decisions: Int = 0,
-  first_mistake: FirstMistake? = none,
+  tally: Tally = Tally(),
   hints: Int = 0,
-  writes: Int = 0,
   cut_short: Write? = none,  // The sort of write during which the power failed, once it has.
   has_shrunk: Bool = false,
   pub readonly status: Status = :playing,
@@ -65,24 +60,17 @@ pub type Session {
   claim every transaction in @left_out { textbook.needs_no_work(@database, transaction) }
   claim @choice.scale == :trimmed or @left_out.is_empty()
 
-  // All that the closing words report follows from the judge's verdicts.
-  claim @decisions == @verdicts.size
-  claim @unsafe_decisions == @verdicts.count(verdict => not verdict.is_safe)
-  claim (@status == :finished) == end_with_done(@verdicts)
-  claim match @first_mistake {
-    some(first) => is_first_unsafe(@verdicts, first.number, first.step)
-    none => are_all_safe(@verdicts)
-  }
+  // It's finished exactly when the judge has accepted `done`.
+  claim (@status == :finished) == end_with_done(@tally.verdicts)
 
   // The power has failed exactly if the accepted steps have got as far as the outage's write.
-  claim @writes == writes_in(@verdicts)
-  claim (@cut_short is not none) == (@choice.outage is some(number) and number <= @writes)
+  claim (@cut_short is not none) == (@choice.outage is some(number) and number <= @tally.writes)
 
 pub fn Session.new(choice: Choice) -> Session {
   claim result.choice == choice and result.database == choice.crashed_disk()
   claim choice.has_right_outcome(result.database)
   claim result.status == :playing and not result.has_shrunk
-  claim result.verdicts.is_empty() and result.skips.is_empty()
+  claim result.tally.verdicts.is_empty() and result.skips.is_empty()
 
   database = choice.crashed_disk()
   proof progress.starts_with_no_dead_end(database)
@@ -97,12 +85,15 @@ pub fn Session.new(choice: Choice) -> Session {
 
 // The exercise that the sitting began with was finished, with no unsafe step.
 pub fn Session.is_clean_pass(self) -> Bool {
-  claim result == (are_all_safe(@verdicts) and end_with_done(@verdicts) and not @has_shrunk)
+  claim result
+    == (are_all_safe(@tally.verdicts) and end_with_done(@tally.verdicts) and not @has_shrunk)
 
-  @status == :finished and @first_mistake is none and not @has_shrunk
+  @status == :finished and @tally.first_mistake is none and not @has_shrunk
 }
 
-pub spec fn Session.can_still_pass(self) -> Bool { @first_mistake is none and not @has_shrunk }
+pub spec fn Session.can_still_pass(self) -> Bool {
+  @tally.first_mistake is none and not @has_shrunk
+}
 
 pub fn Session.opening(self) -> Text {
   not_kept: Mistake? = if @choice.scale is :small(some(mistake)) and not @has_room_for(mistake) {
@@ -142,7 +133,7 @@ pub fn Session.respond(edit self, line: Str) -> Text {
     safety.try_step(step: :done) returned true
   }
 
-  claim if @unsafe_decisions > old @unsafe_decisions { result.starts_with("UNSAFE: ") }
+  claim if @tally.unsafe_decisions > old @tally.unsafe_decisions { result.starts_with("UNSAFE: ") }
   claim if @status == :finished and old @status == :playing { result.starts_with("Recovered. ") }
   claim if @cut_short is not none and old @cut_short is none {
     result.starts_with(replies.power_failed)
@@ -178,8 +169,8 @@ spec fn has_same_work(before: Session, after: Session) -> Bool {
   after.choice == before.choice
     and after.database == before.database
     and after.skips == before.skips
-    and after.verdicts == before.verdicts
-    and after.first_mistake == before.first_mistake
+    and after.tally.verdicts == before.tally.verdicts
+    and after.tally.first_mistake == before.tally.first_mistake
     and after.cut_short == before.cut_short
     and after.has_shrunk == before.has_shrunk
 }
@@ -189,9 +180,9 @@ spec fn has_same_work(before: Session, after: Session) -> Bool {
 // unless the outage cuts it short.
 spec fn has_judged(before: Session, after: Session, step: Step) -> Bool {
   if not safety.applies(before.database, step) { return has_same_work(before, after) }
-  cut_short = outage.write_cut_short(before.choice.outage, before.writes, step)
+  cut_short = outage.write_cut_short(before.choice.outage, before.tally.writes, step)
   if safety.is_safe(before.database, step, before.skips) returns is_safe {
-    after.verdicts == before.verdicts + [Verdict { step, is_safe }]
+    after.tally.verdicts == before.tally.verdicts + [Verdict { step, is_safe }]
       and after.choice == before.choice
       and after.has_shrunk == before.has_shrunk
       and (is_safe or (after.database == before.database and after.skips == before.skips))
@@ -220,7 +211,7 @@ spec fn is_as_judge_left_it(before: Session, after: Session, step: Step) -> Bool
 
 pub fn Session.closing(self) -> Text {
   if @status == :finished and @choice.outage is not none and @cut_short is none {
-    return replies.outage_never_came(@writes) + @report()
+    return replies.outage_never_came(@tally.writes) + @report()
   }
 
   @report()
@@ -228,9 +219,11 @@ pub fn Session.closing(self) -> Text {
 
 fn Session.report(self) -> Text {
   is_finished = @status == :finished
-  if @first_mistake is some(first) {
+  if @tally.first_mistake is some(first) {
     smaller = @smaller()?.choice
-    return replies.closing_after_mistake(is_finished, @unsafe_decisions, first, @choice, smaller)
+    return replies.closing_after_mistake(
+      is_finished, @tally.unsafe_decisions, first, @choice, smaller,
+    )
   }
 
   if not is_finished { return replies.unfinished_closing(@choice) }
@@ -249,7 +242,7 @@ fn Session.offer(self, scale: Scale) -> Choice {
 fn Session.smaller(self) -> Session? {
   claim if result is some(smaller) { is_shrunk_from(smaller, self) }
 
-  smaller = Session(@offer(:small(@first_mistake?.mistake)))
+  smaller = Session(@offer(:small(@tally.first_mistake?.mistake)))
   if smaller.database.log.size < @choice.crashed_disk().log.size { smaller } else { none }
 }
 
@@ -258,9 +251,9 @@ fn Session.smaller(self) -> Session? {
 spec fn is_shrunk_from(smaller: Session, larger: Session) -> Bool {
   smaller.choice.trap == larger.choice.trap
     and smaller.choice.seed == larger.choice.seed
-    and smaller.choice.scale == :small(larger.first_mistake?.mistake)
+    and smaller.choice.scale == :small(larger.tally.first_mistake?.mistake)
     and (smaller.choice.outage is none or larger.cut_short is not none)
-    and smaller.verdicts.is_empty()
+    and smaller.tally.verdicts.is_empty()
     and smaller.skips.is_empty()
     and larger.choice.trap.is_in(smaller.database)
     and if larger.choice.crashed_disk() returns crashed {
@@ -275,7 +268,7 @@ fn Session.shrink(edit self) -> Text {
     or (identical(self, old self) and result == "I can't shrink this exercise any further.\n")
 
   smaller = @smaller() else return replies.cannot_shrink
-  mistake = @first_mistake?.mistake
+  mistake = @tally.first_mistake?.mistake
   kept = if mistake is some(made) and smaller.has_room_for(made) { mistake } else { none }
   self = Session { ..smaller, has_shrunk: true }
   replies.shrunk(@database.log.size, kept) + @opening()
@@ -326,15 +319,15 @@ fn Session.decide(edit self, step: Step) -> Text {
   claim every transaction in @left_out { (old @left_out).has(transaction) }
 
   // The first mistake is named from the disk that it was made on, and is never replaced.
-  claim if @first_mistake is some(first) {
-    old @first_mistake == first
-      or (old @first_mistake is none
+  claim if @tally.first_mistake is some(first) {
+    old @tally.first_mistake == first
+      or (old @tally.first_mistake is none
         and mistakes.faults(old @database, step, old @skips).first()?.mistake == first.mistake)
   }
 
   // The reply says so when the step is cut short, when it's refused, and when it ends the sitting.
   claim if @cut_short != old @cut_short { result.starts_with(replies.power_failed) }
-  claim if @unsafe_decisions > old @unsafe_decisions { result.starts_with("UNSAFE: ") }
+  claim if @tally.unsafe_decisions > old @tally.unsafe_decisions { result.starts_with("UNSAFE: ") }
   claim if @status == :finished { result.starts_with("Recovered. ") }
   claim if @status == :finished {
     textbook.is_settled(@database.log) or result.ends_with(replies.by_the_book)
@@ -346,10 +339,8 @@ fn Session.decide(edit self, step: Step) -> Text {
   skips_before = copy @skips
   if not safety.try_step(edit @database, edit @skips, step) { return @refuse(step) }
 
-  @decisions += 1
-  @verdicts = proof_only(@verdicts + [Verdict { step, is_safe: true }])
-  cut_short = outage.write_cut_short(@choice.outage, @writes, step)
-  @writes += outage.writes_of(step).size
+  cut_short = outage.write_cut_short(@choice.outage, @tally.writes, step)
+  @tally.record(step)
   if cut_short is some(write) {
     @database = outage.disk_left(before, step, write)
     @cut_short = write
@@ -388,12 +379,6 @@ fn Session.refuse(edit self, step: Step) -> Text {
   proved require @status == :playing
 
   explanation = explain.unsafe_step(@database, step, @skips)
-  @decisions += 1
-  @verdicts = proof_only(@verdicts + [Verdict { step, is_safe: false }])
-  @unsafe_decisions += 1
-  if @first_mistake is none {
-    @first_mistake = FirstMistake { number: @decisions, step, mistake: explanation.mistake }
-  }
-
+  @tally.record(step, explanation.mistake)
   replies.refused(step, explanation)
 }

@@ -53,7 +53,7 @@ test "a slip of the finger isn't a mistake" {
     expect session.respond(line) == "There's no such record. The log ends at record 3.\n"
   }
 
-  expect session.decisions == 0 and session.first_mistake is none
+  expect session.tally.decisions == 0 and session.tally.first_mistake is none
 }
 
 test "the help page says how to write a comment" {
