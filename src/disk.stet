@@ -84,6 +84,13 @@ pub fn Record.is_torn_compensation(self) -> Bool {
 
 pub fn Database.has_record(self, lsn: Lsn) -> Bool { 1 <= lsn <= @log.size }
 
+pub fn Database.page_of(self, lsn: Lsn) -> PageNumber {
+  @log[lsn - 1].page() else panic("the record is for a page")
+}
+
+// The stamp of the record's page says that the page holds it, which proves nothing if it's torn.
+pub fn Database.stamp_covers(self, lsn: Lsn) -> Bool { lsn <= @pages[@page_of(lsn)].stamp }
+
 pub fn balance_offset(slot: Slot) -> Size { sector_size * (slot + 2) - 2 }
 
 // The checksum that a page with these bytes ought to have.

@@ -1,6 +1,6 @@
 // Explains a step from the evidence: which records and stamps matter, and whose money is at stake.
 import ./disk { Account, Change, Database, Lsn, PageNumber }
-import ./mistakes { Fault, Mistake, page_of }
+import ./mistakes { Fault, Mistake }
 import ./recovery { Step }
 import ./safety
 import ./textbook
@@ -45,7 +45,7 @@ pub fn safe_step(before: Database, skips: [Lsn], step: Step, after: Database) ->
 }
 
 fn written(before: Database, lsn: Lsn, after: Database) -> Text {
-  number = page_of(after, lsn)
+  number = after.page_of(lsn)
   name = page_name(number)
   change = after.log[lsn - 1].change()
     else return "Page {name} now matches its image, and is stamped {lsn}."
@@ -124,7 +124,7 @@ fn change_in(database: Database, lsn: Lsn) -> Change {
 }
 
 fn describe(database: Database, lsn: Lsn) -> Text {
-  page = page_name(page_of(database, lsn))
+  page = page_name(database.page_of(lsn))
   if database.log[lsn - 1] is :image(_, _) { return "Record {lsn} is an image of page {page}." }
 
   change = change_in(database, lsn)
@@ -175,9 +175,9 @@ fn evidence_for(database: Database, step: Step, fault: Fault, skips: [Lsn]) -> L
       stamp,
       "No compensation names record {lsn}, so it still has to be undone.",
     ]
-    :trusted_torn_page => tear_evidence(database, step, page_of(database, lsn))
+    :trusted_torn_page => tear_evidence(database, step, database.page_of(lsn))
     :skipped_all => {
-      name = page_name(page_of(database, lsn))
+      name = page_name(database.page_of(lsn))
       needed = view.numbers(mistakes.skipped_together(database, lsn, skips))
       [
         "Page {name} needs a redo of at least one of records {needed}, and this would skip them all.",
@@ -189,7 +189,7 @@ fn evidence_for(database: Database, step: Step, fault: Fault, skips: [Lsn]) -> L
 // `done` can be refused for a record that's safe to skip, since an image would do in its place.
 fn redo_advice(database: Database, lsn: Lsn, demand: Str) -> Text {
   if not safety.is_safe(database, :skip(lsn)) { return demand }
-  "Redo it, or rebuild page {page_name(page_of(database, lsn))} from an image."
+  "Redo it, or rebuild page {page_name(database.page_of(lsn))} from an image."
 }
 
 // A refused `done` calls for the undo of a loose update, or the redo of any other record. If that
@@ -198,14 +198,14 @@ fn first_redos(database: Database, lsn: Lsn) -> Text? {
   step: Step = if recovery.is_loose(database.log, lsn) { :undo(lsn) } else { :redo(lsn) }
   if safety.is_safe(database, step) { return none }
 
-  name = page_name(page_of(database, lsn))
+  name = page_name(database.page_of(lsn))
   "First redo {records_text(jumped(database, step, lsn))}, which page {name} still lacks."
 }
 
 fn present(lsn: Lsn?) -> Lsn { lsn else panic("the mistake was named after this record") }
 
 fn stamp_evidence(database: Database, lsn: Lsn) -> Text {
-  number = page_of(database, lsn)
+  number = database.page_of(lsn)
   if database.pages[number].is_torn() {
     return "Page {page_name(number)} is torn, and no image of it comes after record {lsn}."
   }
@@ -234,13 +234,13 @@ fn new_stamp(database: Database, step: Step, lsn: Lsn) -> Int {
 
 // The changes that the page lacks, and that this redo or undo would move its stamp past.
 fn jumped(database: Database, step: Step, lsn: Lsn) -> List<Lsn> {
-  number = page_of(database, lsn)
+  number = database.page_of(lsn)
   lacking = recovery.changes_after(database.log, number, database.pages[number].stamp)
   lacking.filter(other => other < new_stamp(database, step, lsn))
 }
 
 fn jump_evidence(database: Database, step: Step, lsn: Lsn) -> List<Text> {
-  number = page_of(database, lsn)
+  number = database.page_of(lsn)
   stamp = database.pages[number].stamp
   [
     "Page {page_name(number)} is stamped {stamp}, so it still lacks {records_text(jumped(database, step, lsn))}.",
@@ -290,7 +290,7 @@ fn consequence(database: Database, step: Step, fault: Fault) -> (Text, List<Harm
     )
   }
 
-  number = page_of(database, fault.lsn)
+  number = database.page_of(fault.lsn)
   at_issue = disk.accounts().filter(account => if change is some(left) {
     account == left.account
   } else {

@@ -3,7 +3,7 @@ import ./choice { Choice }
 import ./interruptions { after }
 
 // What `show` marks after these lines, as in "6 undone".
-fn marks(choice: Choice, lines: [Str]) -> List<Text> {
+fn marks_after(choice: Choice, lines: [Str]) -> List<Text> {
   var sitting = after(choice, lines)
   sitting.respond("show").lines().filter_map(row => {
     mark = try row.cut_text("<- ").1
@@ -13,23 +13,23 @@ fn marks(choice: Choice, lines: [Str]) -> List<Text> {
 
 test "an update isn't marked undone once an image has put it back" {
   choice = Choice { trap: :torn_page, seed: 7 }
-  expect marks(choice, ["undo 6"]) == ["6 undone"]
-  expect marks(choice, ["undo 6", "redo 10"]) == ["10 redone"]
-  expect marks(choice, ["skip 6", "undo 6", "redo 10"]) == ["6 skipped", "10 redone"]
+  expect marks_after(choice, ["undo 6"]) == ["6 undone"]
+  expect marks_after(choice, ["undo 6", "redo 10"]) == ["10 redone"]
+  expect marks_after(choice, ["skip 6", "undo 6", "redo 10"]) == ["6 skipped", "10 redone"]
 }
 
 test "an update that's redone after its undo is marked so, until its compensation is redone" {
   choice = Choice { trap: :uncommitted, seed: 1, scale: :small(none) }
-  expect marks(choice, ["undo 1", "redo 1"]) == ["1 redone"]
-  expect marks(choice, ["undo 1", "redo 1", "redo 2"]) == ["1 undone", "2 redone"]
+  expect marks_after(choice, ["undo 1", "redo 1"]) == ["1 redone"]
+  expect marks_after(choice, ["undo 1", "redo 1", "redo 2"]) == ["1 undone", "2 redone"]
 }
 
 test "an outage forgets an undo whose mark wasn't showing" {
   choice = Choice { trap: :uncommitted, seed: 1, scale: :small(none), outage: 4 }
-  expect marks(choice, ["undo 1", "redo 1", "redo 2", "redo 2"]) == ["2 redone"]
+  expect marks_after(choice, ["undo 1", "redo 1", "redo 2", "redo 2"]) == ["2 redone"]
 }
 
 // Records 1 and 3 are both images of page B.
 test "an image isn't marked redone once its page is wound back past it" {
-  expect marks(Choice { trap: :torn_page, seed: 4 }, ["redo 3", "redo 1"]) == ["1 redone"]
+  expect marks_after(Choice { trap: :torn_page, seed: 4 }, ["redo 3", "redo 1"]) == ["1 redone"]
 }

@@ -34,12 +34,8 @@ pub fn faults(database: Database, step: Step, skips: [Lsn] = []) -> List<Fault> 
   }
 }
 
-pub fn page_of(database: Database, lsn: Lsn) -> PageNumber {
-  database.log[lsn - 1].page() else panic("the record is for a page")
-}
-
 fn redo_mistake(database: Database, lsn: Lsn) -> Mistake {
-  page = database.pages[page_of(database, lsn)]
+  page = database.pages[database.page_of(lsn)]
   if page.is_torn() { return :trusted_torn_page }
   if lsn <= page.stamp { :double_redo } else { :jumped_stamp }
 }
@@ -48,7 +44,7 @@ fn skip_mistake(database: Database, lsn: Lsn, skips: [Lsn]) -> Mistake {
   if not skips.is_empty() and safety.is_safe(database, :skip(lsn)) { return :skipped_all }
 
   // A change after a torn page's stamp wasn't skipped on that stamp's word.
-  page = database.pages[page_of(database, lsn)]
+  page = database.pages[database.page_of(lsn)]
   if page.is_torn() and (lsn <= page.stamp or database.log[lsn - 1] is :image(_, _)) {
     return :trusted_torn_page
   }
@@ -64,7 +60,7 @@ fn skip_mistake(database: Database, lsn: Lsn, skips: [Lsn]) -> Mistake {
 // The record, and the fewest standing skips that make it unsafe to skip, in ascending order. The
 // groups are tried shortest first, and then lowest first, which settles a tie.
 pub fn skipped_together(database: Database, lsn: Lsn, skips: [Lsn]) -> List<Lsn> {
-  others = skips.filter(other => database.log[other - 1].page() == page_of(database, lsn)).sorted()
+  others = skips.filter(other => database.log[other - 1].page() == database.page_of(lsn)).sorted()
   var groups: List<List<Lsn>> = [[]]
   while not groups.is_empty() {
     group = groups.remove(0)

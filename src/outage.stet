@@ -1,6 +1,5 @@
 // A second power failure, during one of the writes that a recovery makes.
 import ./disk { Account, Database, Lsn, Page, PageNumber, Record }
-import ./mistakes { page_of }
 import ./recovery { Step }
 import ./safety
 import ./textbook { outcome }
@@ -70,7 +69,7 @@ pub fn disk_left(before: Database, step: Step, write: Write) -> Database {
       left.log = after.log
 
       // Nothing could mend a torn page that has no image, so its write is all or nothing.
-      number = page_of(before, lsn)
+      number = before.page_of(lsn)
       if before.log.any(record => record is :image(pictured, _) and pictured == number) {
         left.pages[number] = torn_page(number, before.pages[number], after.pages[number])
       }

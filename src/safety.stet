@@ -161,7 +161,7 @@ fn take_back_skips(edit skips: List<Lsn>, database: Database, redone: Lsn) {
   }
 
   skips.retain(lsn => lsn != redone)
-  number = database.log[redone - 1].page() else panic("the record is for a page")
+  number = database.page_of(redone)
   later = skips.filter(lsn => lsn > redone and database.log[lsn - 1].page() == number)
   if later.is_empty() { return }
   if database.log[redone - 1] is :image(_, _) or not can_finish_without(database, number, skips) {

@@ -2,6 +2,7 @@
 import ./choice { Choice, Scale }
 import ./disk { Database, Lsn, Transaction }
 import ./explain
+import ./marks { Marks }
 import ./mistakes { Mistake }
 import ./outage { Write }
 import ./progress
@@ -18,14 +19,11 @@ import ./view
 
 pub type Status = playing | finished | quit
 
-type Mark = undone | redone | skipped
-
 pub type Session {
   choice: Choice,
   database: Database,
-  skips: List<Lsn> = [],             // The records whose skips stand.
-  redone: List<Lsn> = [],            // Those that the student has redone, and not wound back since.
-  undone: List<Lsn> = [],            // Those that they've undone, whatever the page holds now.
+  skips: List<Lsn> = [],  // The records whose skips stand.
+  marks: Marks = Marks(),
   left_out: List<Transaction> = [],  // The transactions that the log table is trimmed of.
   tally: Tally = Tally(),
   hints: Int = 0,
@@ -53,8 +51,7 @@ pub type Session {
     }
   }
 
-  // A redo counts only while its page holds it.
-  claim every lsn in @redone { textbook.is_on_page(@database, lsn) }
+  claim @marks.are_true_of(@database)
 
   // The table never leaves out a record that the book would redo or undo.
   claim every transaction in @left_out { textbook.needs_no_work(@database, transaction) }
@@ -198,8 +195,7 @@ spec fn is_as_outage_left_it(before: Session, after: Session, step: Step, write:
   before.cut_short is none
     and after.cut_short == write
     and after.skips.is_empty()
-    and after.redone.is_empty()
-    and after.undone.is_empty()
+    and after.marks.is_empty()
     and if outage.disk_left(before.database, step, write) returns left { after.database == left }
 }
 
@@ -282,35 +278,7 @@ fn Session.hint(edit self) -> Text {
 fn Session.evidence(self) -> Text { "{view.pages(@database)}\n{@log_table()}" }
 
 fn Session.log_table(self) -> Text {
-  var marks = Map<Lsn, Text>()
-  for lsn in @undone + @redone + @skips {
-    if @mark(lsn) is some(mark) { marks[lsn] = mark.name }
-  }
-
-  view.log(@database, marks, @left_out)
-}
-
-fn Session.mark(self, lsn: Lsn) -> Mark? {
-  // A mark is true of the disk as it is now.
-  claim match result {
-    some(:undone) => textbook.is_taken_back(@database, lsn)
-    some(:redone) => textbook.is_on_page(@database, lsn)
-    some(:skipped) => @skips.has(lsn)
-    none => not @skips.has(lsn) and not @redone.has(lsn)
-  }
-
-  if @undone.has(lsn)
-      and recovery.compensation_for(@database.log, lsn) is some(compensation)
-      and is_covered(@database, compensation) {
-    return :undone
-  }
-
-  if @redone.has(lsn) { return :redone }
-  if @skips.has(lsn) { :skipped } else { none }
-}
-
-fn is_covered(database: Database, lsn: Lsn) -> Bool {
-  lsn <= database.pages[mistakes.page_of(database, lsn)].stamp
+  view.log(@database, @marks.by_record(@database, @skips), @left_out)
 }
 
 fn Session.decide(edit self, step: Step) -> Text {
@@ -345,8 +313,7 @@ fn Session.decide(edit self, step: Step) -> Text {
     @database = outage.disk_left(before, step, write)
     @cut_short = write
     @skips.clear()
-    @redone.clear()
-    @undone.clear()
+    @marks = Marks()
     @left_out = trimming.still_finished(@database, @left_out)
     proof progress.starts_with_no_dead_end(@database)
     return "{replies.power_failed}\n{@evidence()}"
@@ -354,18 +321,10 @@ fn Session.decide(edit self, step: Step) -> Text {
 
   left_out_before = @left_out.size
   @left_out = trimming.still_finished(@database, @left_out)
-  match step {
-    :redo(lsn) => {
-      // It may have wound its page back, past some records that were redone.
-      @redone.retain(other => is_covered(@database, other))
-      @redone.push_unique(lsn)
-    }
-    :skip(_) => {}
-    :undo(lsn) => @undone.push(lsn)
-    :done => {
-      @status = :finished
-      return replies.recovered(@database)
-    }
+  @marks.record(step, @database)
+  if step == :done {
+    @status = :finished
+    return replies.recovered(@database)
   }
 
   reopened = skips_before.filter(lsn => step != :redo(lsn) and not @skips.has(lsn))

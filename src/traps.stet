@@ -64,13 +64,13 @@ fn is_committed_update(database: Database, lsn: Lsn) -> Bool {
 
 fn is_written_and_committed(database: Database, lsn: Lsn) -> Bool {
   if not is_committed_update(database, lsn) { return false }
-  page = database.pages[mistakes.page_of(database, lsn)]
+  page = database.pages[database.page_of(lsn)]
   not page.is_torn() and lsn <= page.stamp
 }
 
 fn is_buried(database: Database, lsn: Lsn) -> Bool {
   if not recovery.is_loose(database.log, lsn) { return false }
-  later = recovery.changes_after(database.log, mistakes.page_of(database, lsn), lsn)
+  later = recovery.changes_after(database.log, database.page_of(lsn), lsn)
   later.any(other => is_committed_update(database, other))
     and not safety.is_safe(database, :skip(lsn))
 }

@@ -1,7 +1,6 @@
 // Hints and worked solutions. They follow the textbook's order, which is one of many that are safe.
 import ./disk { Database, Lsn }
 import ./explain
-import ./mistakes { page_of }
 import ./outage { WriteNumber }
 import ./recovery { Step }
 import ./safety
@@ -72,7 +71,7 @@ fn advice(database: Database, step: Step) -> Advice {
 }
 
 fn why_redo(database: Database, lsn: Lsn) -> Text {
-  number = page_of(database, lsn)
+  number = database.page_of(lsn)
   page = database.pages[number]
   if page.is_torn() {
     return "Page {page_name(number)} is torn, and this is its latest image."

@@ -1,6 +1,7 @@
 // Shows the evidence, as tables or as bytes. It says what's stored, and never what to do about it.
 import unicode
 import ./disk { Account, Balances, Change, Database, Lsn, PageNumber, Record, Transaction }
+import ./marks { Mark }
 import ./trimming
 
 pub fn page_name(number: PageNumber) -> Text { "{Char(disk.page_letter(number))}" }
@@ -36,13 +37,13 @@ pub fn pages(database: Database) -> Text {
 }
 
 // `marks` has what the student has done with each record so far.
-pub fn log(database: Database, marks: Map<Lsn, Text>, left_out: [Transaction] = []) -> Text {
+pub fn log(database: Database, marks: Map<Lsn, Mark>, left_out: [Transaction] = []) -> Text {
   var rows: List<List<Text>> = [["#", "checksum", "txn", "record", "page", "contents"]]
   for lsn in trimming.rows(database.log, left_out) {
     record = database.log[lsn - 1]
     var row: List<Text> = ["{lsn}", checksum_word(record is :torn(_))]
     row.append(record_cells(record))
-    if marks.get(lsn) is some(mark) { row.push("<- {mark}") }
+    if marks.get(lsn) is some(mark) { row.push("<- {mark.name}") }
     rows.push(row)
   }
 

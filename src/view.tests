@@ -5,7 +5,7 @@ test "the tables show each page and record, with the student's marks" {
     "  page  checksum  stamp  balances",
     "  A     BAD       3      Ana 540     Beto 500   Camila 500",
   ]
-  expect log(samples.interrupted_rollback(), Map.of_pairs([(1, "undone")])).lines() == [
+  expect log(samples.interrupted_rollback(), Map.of_pairs([(1, Mark.undone)])).lines() == [
     "  #  checksum  txn  record        page  contents",
     "  1  ok        T1   update        A     Ana +40             <- undone",
     "  2  ok        T1   update        A     Beto +25",
@@ -19,7 +19,7 @@ test "a trimmed table keeps its numbers, fits its rows, and names what's left ou
   records[1] = samples.update(2, samples.ana, 40)
   records.extend([:commit(1), samples.update(3, samples.ana, 10), :commit(3)])
   database = samples.crashed(12, 550, 1940, records)
-  expect log(database, Map.of_pairs([(1, "skipped"), (2, "redone")]), [1, 3]).lines() == [
+  expect log(database, Map.of_pairs([(1, Mark.skipped), (2, Mark.redone)]), [1, 3]).lines() == [
     "  #  checksum  txn  record  page  contents",
     "  2  ok        T2   update  A     Ana +40   <- redone",
     "Left out as finished: T1, T3.",
