@@ -1,6 +1,7 @@
 // The words of a sitting, laid out for the terminal. session.stet chooses which of them to say.
 import unicode/wrapping
 import ./choice { Choice, spelled }
+import ./desk { Desk }
 import ./disk { Database, Lsn }
 import ./explain { Explanation }
 import ./mistakes { Mistake }
@@ -73,16 +74,21 @@ pub fn refused(step: Step, explanation: Explanation) -> Text {
   reply + "The disk is unchanged. Try another step, or type shrink for a smaller exercise.\n"
 }
 
-pub fn accepted(effect: Str, reopened: [Lsn]) -> Text {
-  var reply = "Safe. {effect}"
-  if not reopened.is_empty() {
-    reply.add(" Decide again: {view.numbers(reopened.sorted())}.")
-  }
+pub fn accepted(before: Desk, step: Step, after: Desk) -> Text {
+  if step == :done { return recovered(after.database) }
 
+  var reply = "Safe. {explain.safe_step(before.database, before.skips, step, after.database)}"
+  reopened = desk.reopened(before, step, after)
+  if not reopened.is_empty() { reply.add(" Decide again: {view.numbers(reopened)}.") }
+
+  // The student may need the rows that have come back, and has never seen them.
+  if after.left_out.size < before.left_out.size { return wrapped(reply) + after.log_table() }
   wrapped(reply)
 }
 
-pub fn recovered(database: Database) -> Text {
+pub fn cut_short(after: Desk) -> Text { "{power_failed}\n{after.evidence()}" }
+
+fn recovered(database: Database) -> Text {
   var reply =
     "Recovered. Every account has its committed changes, and no others.\n{view.pages(database)}"
   warnings = explain.warnings(database)

@@ -1,18 +1,17 @@
 // One sitting at the trainer. It takes a line and returns the reply, and uses no ports.
+// The disk and its notes are in desk.stet, the counts in tally.stet, and the words in replies.stet.
 import ./choice { Choice, Scale }
-import ./disk { Database, Lsn, Transaction }
+import ./desk { Desk }
+import ./disk
 import ./explain
-import ./marks { Marks }
 import ./mistakes { Mistake }
 import ./outage { Write }
-import ./progress
 import ./recovery { Step }
 import ./replies
 import ./request
 import ./safety
 import ./tally { Tally }
 import ./textbook
-import ./trimming
 import ./tutor
 import ./verdicts { Verdict, are_all_safe, end_with_done }
 import ./view
@@ -21,41 +20,30 @@ pub type Status = playing | finished | quit
 
 pub type Session {
   choice: Choice,
-  database: Database,
-  skips: List<Lsn> = [],  // The records whose skips stand.
-  marks: Marks = Marks(),
-  left_out: List<Transaction> = [],  // The transactions that the log table is trimmed of.
+  desk: Desk,
   tally: Tally = Tally(),
   hints: Int = 0,
   cut_short: Write? = none,  // The sort of write during which the power failed, once it has.
   has_shrunk: Bool = false,
   pub readonly status: Status = :playing,
 }
-  // So the judge's claims apply to every step of every sitting.
-  claim textbook.has_logged_stamps(@database)
-
-  // Every page can be made right without redoing a record whose skip stands.
-  claim progress.has_no_dead_end(@database, @skips)
-
   // A sitting's disk starts out able to pay what the owners are owed, and stays so. Once it's
   // finished, its pages are whole and hold just that.
   claim every method {
-    if (old @choice).has_right_outcome(old @database) { @choice.has_right_outcome(@database) }
+    if (old @choice).has_right_outcome(old @desk.database) {
+      @choice.has_right_outcome(@desk.database)
+    }
   }
 
   claim if @status == :finished {
     every account: disk.Account {
-      page = @database.pages[account.page]
+      page = @desk.database.pages[account.page]
       not page.is_torn()
-        and textbook.outcome(@database, account) == Int(page.balances[account.slot])
+        and textbook.outcome(@desk.database, account) == Int(page.balances[account.slot])
     }
   }
 
-  claim @marks.are_true_of(@database)
-
-  // The table never leaves out a record that the book would redo or undo.
-  claim every transaction in @left_out { textbook.needs_no_work(@database, transaction) }
-  claim @choice.scale == :trimmed or @left_out.is_empty()
+  claim @choice.scale == :trimmed or @desk.left_out.is_empty()
 
   // It's finished exactly when the judge has accepted `done`.
   claim (@status == :finished) == end_with_done(@tally.verdicts)
@@ -64,20 +52,12 @@ pub type Session {
   claim (@cut_short is not none) == (@choice.outage is some(number) and number <= @tally.writes)
 
 pub fn Session.new(choice: Choice) -> Session {
-  claim result.choice == choice and result.database == choice.crashed_disk()
-  claim choice.has_right_outcome(result.database)
+  claim result.choice == choice and result.desk.database == choice.crashed_disk()
+  claim choice.has_right_outcome(result.desk.database)
   claim result.status == :playing and not result.has_shrunk
-  claim result.tally.verdicts.is_empty() and result.skips.is_empty()
+  claim result.tally.verdicts.is_empty() and result.desk.skips.is_empty()
 
-  database = choice.crashed_disk()
-  proof progress.starts_with_no_dead_end(database)
-  left_out: List<Transaction> = if choice.scale == :trimmed {
-    trimming.finished(database)
-  } else {
-    []
-  }
-
-  Session { choice, database, left_out }
+  Session { choice, desk: Desk(choice.crashed_disk(), is_trimmed: choice.scale == :trimmed) }
 }
 
 // The exercise that the sitting began with was finished, with no unsafe step.
@@ -99,14 +79,14 @@ pub fn Session.opening(self) -> Text {
     none
   }
 
-  replies.opening(@choice, not_kept, @evidence())
+  replies.opening(@choice, not_kept, @desk.evidence())
 }
 
 // Whether a fresh sitting has room for the mistake, before the worked solution's outage or after
 // it.
 fn Session.has_room_for(self, mistake: Mistake) -> Bool {
-  mistakes.invites(@database, mistake)
-    or (tutor.interruption(@database, @choice.outage) is some(interruption)
+  mistakes.invites(@desk.database, mistake)
+    or (tutor.interruption(@desk.database, @choice.outage) is some(interruption)
       and mistakes.invites(interruption.left, mistake))
 }
 
@@ -138,20 +118,20 @@ pub fn Session.respond(edit self, line: Str) -> Text {
 
   // Nobody finishes unwarned with a database that a new write and a crash would spoil.
   claim if @status == :finished and old @status == :playing {
-    textbook.is_settled(@database.log) or result.ends_with(replies.by_the_book)
+    textbook.is_settled(@desk.database.log) or result.ends_with(replies.by_the_book)
   }
 
   // No row vanishes while the student works.
-  claim every transaction in @left_out { (old @left_out).has(transaction) }
+  claim every transaction in @desk.left_out { (old @desk.left_out).has(transaction) }
 
   if @status != :playing { return "" }
   asked = request.parse(line) else return replies.not_understood
   match asked {
     :step(step) => return @decide(step)
-    :show => return @evidence()
-    :hex => return view.hex_dump(@database)
-    :page_bytes(number) => return view.page_bytes(@database, number)
-    :record_bytes(lsn) => return replies.record_bytes(@database, lsn)
+    :show => return @desk.evidence()
+    :hex => return view.hex_dump(@desk.database)
+    :page_bytes(number) => return view.page_bytes(@desk.database, number)
+    :record_bytes(lsn) => return replies.record_bytes(@desk.database, lsn)
     :hint => return @hint()
     :shrink => return @shrink()
     :help => return replies.help_page
@@ -164,8 +144,8 @@ pub fn Session.respond(edit self, line: Str) -> Text {
 
 spec fn has_same_work(before: Session, after: Session) -> Bool {
   after.choice == before.choice
-    and after.database == before.database
-    and after.skips == before.skips
+    and after.desk.database == before.desk.database
+    and after.desk.skips == before.desk.skips
     and after.tally.verdicts == before.tally.verdicts
     and after.tally.first_mistake == before.tally.first_mistake
     and after.cut_short == before.cut_short
@@ -176,13 +156,14 @@ spec fn has_same_work(before: Session, after: Session) -> Bool {
 // step changes neither the disk nor the skips, and an accepted one leaves them as the judge does,
 // unless the outage cuts it short.
 spec fn has_judged(before: Session, after: Session, step: Step) -> Bool {
-  if not safety.applies(before.database, step) { return has_same_work(before, after) }
+  if not safety.applies(before.desk.database, step) { return has_same_work(before, after) }
   cut_short = outage.write_cut_short(before.choice.outage, before.tally.writes, step)
-  if safety.is_safe(before.database, step, before.skips) returns is_safe {
+  if safety.is_safe(before.desk.database, step, before.desk.skips) returns is_safe {
     after.tally.verdicts == before.tally.verdicts + [Verdict { step, is_safe }]
       and after.choice == before.choice
       and after.has_shrunk == before.has_shrunk
-      and (is_safe or (after.database == before.database and after.skips == before.skips))
+      and (is_safe
+        or (after.desk.database == before.desk.database and after.desk.skips == before.desk.skips))
       and if is_safe and cut_short is some(write) {
         is_as_outage_left_it(before, after, step, write)
       } else {
@@ -194,15 +175,17 @@ spec fn has_judged(before: Session, after: Session, step: Step) -> Bool {
 spec fn is_as_outage_left_it(before: Session, after: Session, step: Step, write: Write) -> Bool {
   before.cut_short is none
     and after.cut_short == write
-    and after.skips.is_empty()
-    and after.marks.is_empty()
-    and if outage.disk_left(before.database, step, write) returns left { after.database == left }
+    and after.desk.skips.is_empty()
+    and after.desk.marks.is_empty()
+    and if outage.disk_left(before.desk.database, step, write) returns left {
+      after.desk.database == left
+    }
 }
 
 spec fn is_as_judge_left_it(before: Session, after: Session, step: Step) -> Bool {
-  var database = copy before.database, skips = copy before.skips
+  var database = copy before.desk.database, skips = copy before.desk.skips
   _ = safety.try_step(edit database, edit skips, step)
-  after.database == database and after.skips == skips
+  after.desk.database == database and after.desk.skips == skips
 }
 
 pub fn Session.closing(self) -> Text {
@@ -239,7 +222,7 @@ fn Session.smaller(self) -> Session? {
   claim if result is some(smaller) { is_shrunk_from(smaller, self) }
 
   smaller = Session(@offer(:small(@tally.first_mistake?.mistake)))
-  if smaller.database.log.size < @choice.crashed_disk().log.size { smaller } else { none }
+  if smaller.desk.database.log.size < @choice.crashed_disk().log.size { smaller } else { none }
 }
 
 // It's a fresh sitting at the same trap and seed, which keeps the first mistake and has a shorter
@@ -250,10 +233,10 @@ spec fn is_shrunk_from(smaller: Session, larger: Session) -> Bool {
     and smaller.choice.scale == :small(larger.tally.first_mistake?.mistake)
     and (smaller.choice.outage is none or larger.cut_short is not none)
     and smaller.tally.verdicts.is_empty()
-    and smaller.skips.is_empty()
-    and larger.choice.trap.is_in(smaller.database)
+    and smaller.desk.skips.is_empty()
+    and larger.choice.trap.is_in(smaller.desk.database)
     and if larger.choice.crashed_disk() returns crashed {
-      smaller.database.log.size < crashed.log.size
+      smaller.desk.database.log.size < crashed.log.size
     }
 }
 
@@ -267,30 +250,25 @@ fn Session.shrink(edit self) -> Text {
   mistake = @tally.first_mistake?.mistake
   kept = if mistake is some(made) and smaller.has_room_for(made) { mistake } else { none }
   self = Session { ..smaller, has_shrunk: true }
-  replies.shrunk(@database.log.size, kept) + @opening()
+  replies.shrunk(@desk.database.log.size, kept) + @opening()
 }
 
 fn Session.hint(edit self) -> Text {
   @hints += 1
-  replies.hint(tutor.hint(@database))
-}
-
-fn Session.evidence(self) -> Text { "{view.pages(@database)}\n{@log_table()}" }
-
-fn Session.log_table(self) -> Text {
-  view.log(@database, @marks.by_record(@database, @skips), @left_out)
+  replies.hint(tutor.hint(@desk.database))
 }
 
 fn Session.decide(edit self, step: Step) -> Text {
   proved require @status == :playing
   claim has_judged(old self, self, step)
-  claim every transaction in @left_out { (old @left_out).has(transaction) }
+  claim every transaction in @desk.left_out { (old @desk.left_out).has(transaction) }
 
   // The first mistake is named from the disk that it was made on, and is never replaced.
   claim if @tally.first_mistake is some(first) {
     old @tally.first_mistake == first
       or (old @tally.first_mistake is none
-        and mistakes.faults(old @database, step, old @skips).first()?.mistake == first.mistake)
+        and mistakes.faults(old @desk.database, step, old @desk.skips).first()?.mistake
+          == first.mistake)
   }
 
   // The reply says so when the step is cut short, when it's refused, and when it ends the sitting.
@@ -298,46 +276,28 @@ fn Session.decide(edit self, step: Step) -> Text {
   claim if @tally.unsafe_decisions > old @tally.unsafe_decisions { result.starts_with("UNSAFE: ") }
   claim if @status == :finished { result.starts_with("Recovered. ") }
   claim if @status == :finished {
-    textbook.is_settled(@database.log) or result.ends_with(replies.by_the_book)
+    textbook.is_settled(@desk.database.log) or result.ends_with(replies.by_the_book)
   }
 
-  if not safety.applies(@database, step) { return replies.slip(@database, step) }
-
-  before = copy @database
-  skips_before = copy @skips
-  if not safety.try_step(edit @database, edit @skips, step) { return @refuse(step) }
+  if not safety.applies(@desk.database, step) { return replies.slip(@desk.database, step) }
 
   cut_short = outage.write_cut_short(@choice.outage, @tally.writes, step)
+  next = @desk.after(step, cut_short) else return @refuse(step)
+  before = replace(edit @desk, next)
   @tally.record(step)
-  if cut_short is some(write) {
-    @database = outage.disk_left(before, step, write)
-    @cut_short = write
-    @skips.clear()
-    @marks = Marks()
-    @left_out = trimming.still_finished(@database, @left_out)
-    proof progress.starts_with_no_dead_end(@database)
-    return "{replies.power_failed}\n{@evidence()}"
+  if cut_short is not none {
+    @cut_short = cut_short
+    return replies.cut_short(@desk)
   }
 
-  left_out_before = @left_out.size
-  @left_out = trimming.still_finished(@database, @left_out)
-  @marks.record(step, @database)
-  if step == :done {
-    @status = :finished
-    return replies.recovered(@database)
-  }
-
-  reopened = skips_before.filter(lsn => step != :redo(lsn) and not @skips.has(lsn))
-  reply = replies.accepted(explain.safe_step(before, skips_before, step, @database), reopened)
-
-  // The student may need the rows that have come back, and has never seen them.
-  if @left_out.size < left_out_before { reply + @log_table() } else { reply }
+  if step == :done { @status = :finished }
+  replies.accepted(before, step, @desk)
 }
 
 fn Session.refuse(edit self, step: Step) -> Text {
   proved require @status == :playing
 
-  explanation = explain.unsafe_step(@database, step, @skips)
+  explanation = explain.unsafe_step(@desk.database, step, @desk.skips)
   @tally.record(step, explanation.mistake)
   replies.refused(step, explanation)
 }

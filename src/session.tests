@@ -3,11 +3,15 @@ import ./exercise
 import ./samples
 import ./shrink
 import ./traps { Trap }
+import ./view
 
-fn sitting(take database: Database) -> Session {
+fn sitting(take database: disk.Database) -> Session {
   require database.pages.all(page => page.stamp <= database.log.size)
 
-  Session { choice: Choice { trap: :buried_change, seed: 1 }, database }
+  Session {
+    choice: Choice { trap: :buried_change, seed: 1 },
+    desk: Desk(database, is_trimmed: false),
+  }
 }
 
 test "a clean recovery says what each step did" {
@@ -87,7 +91,7 @@ fn with_updates_that_cancel(take others: List<disk.Record>) -> Session {
 
 test "updates whose undos would change no balance get no warning" {
   var session = with_updates_that_cancel([])
-  expect session.respond("done").ends_with(view.pages(session.database))
+  expect session.respond("done").ends_with(view.pages(session.desk.database))
 }
 
 test "a warning lists all the page's records, but only the accounts that would change" {
@@ -102,15 +106,16 @@ test "a warning lists all the page's records, but only the accounts that would c
 test "a hint takes no step, and is counted" {
   var session = sitting(samples.torn_commit())
   expect session.respond("hint").starts_with("Try undo 1. Record 2 looks like T1's commit")
-  expect session.database == samples.torn_commit()
+  expect session.desk.database == samples.torn_commit()
   for line in ["undo 1", "done"] { _ = session.respond(line) }
   expect session.closing() == "No mistakes, with 1 hint.\n"
 }
 
 test "a failed exercise shrinks to one where the same mistake can be made" {
   var session = Session(Choice { trap: :torn_page, seed: 7 })
-  committed = recovery.find(session.database.log, record => {
-    record is :update(change) and recovery.is_committed(session.database.log, change.transaction)
+  committed = recovery.find(session.desk.database.log, record => {
+    record is :update(change)
+      and recovery.is_committed(session.desk.database.log, change.transaction)
   }) else panic("something committed")
 
   expect session.respond("undo {committed}").contains("takes back a committed change")
@@ -261,7 +266,7 @@ test "after an outage anywhere, the screen is enough to reach the balances that 
   // The student stumbles on safe steps in any order, until the power fails.
   for _ in 0..1000 {
     verb = if rng.below(2) == 0 { "redo" } else { "undo" }
-    screen = session.respond("{verb} {1 + rng.below(session.database.log.size)}")
+    screen = session.respond("{verb} {1 + rng.below(session.desk.database.log.size)}")
     expect screen.lines().all(line => line.size <= 80)
     if screen.contains("the power failed during") { break }
   }
