@@ -1,4 +1,6 @@
-// The simulated disk: three pages of accounts, and then a log. This module has their bytes.
+// The simulated disk: three pages of accounts, and then a log. This module has their bytes, and
+// the questions that one record and its page can answer. Those about a whole log are in
+// recovery.stet.
 //
 // Numbers are big-endian, so that they read from left to right in a hex dump.
 //
@@ -78,6 +80,10 @@ pub fn Record.page(self) -> PageNumber? {
   if self is :image(number, _) { number } else { @change()?.account.page }
 }
 
+pub fn Record.is_image_of(self, number: PageNumber) -> Bool {
+  self is :image(pictured, _) and pictured == number
+}
+
 pub fn Record.is_torn_compensation(self) -> Bool {
   self is :torn(bytes) and apparent_record(bytes) is some(:compensation(_, _))
 }
@@ -86,6 +92,10 @@ pub fn Database.has_record(self, lsn: Lsn) -> Bool { 1 <= lsn <= @log.size }
 
 pub fn Database.page_of(self, lsn: Lsn) -> PageNumber {
   @log[lsn - 1].page() else panic("the record is for a page")
+}
+
+pub fn Database.change_in(self, lsn: Lsn) -> Change {
+  @log[lsn - 1].change() else panic("the record is a change")
 }
 
 // The stamp of the record's page says that the page holds it, which proves nothing if it's torn.

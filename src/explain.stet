@@ -76,7 +76,7 @@ fn safe_skip(database: Database, skips: [Lsn], lsn: Lsn) -> Text {
 pub fn why_skip(database: Database, lsn: Lsn) -> Text {
   number = database.log[lsn - 1].page() else return "Record {lsn} changes no page."
   name = page_name(number)
-  start = recovery.starting_page(database, number) else panic("a torn page has an image")
+  start = recovery.starting_page(database, number)
   if database.pages[number].is_torn() {
     if lsn < start.stamp {
       return "Page {name} has a later image, in record {start.stamp}."
@@ -109,7 +109,7 @@ fn warning(database: Database, number: PageNumber) -> Text? {
   }
 
   if changes.is_empty() { return none }
-  loose = safety.loose_updates_on(database.log, number)
+  loose = recovery.loose_updates_on(database.log, number)
   "Warning: nothing in the log takes back {records_text(loose)}, which never committed. "
     + "After a new write to page {page_name(number)} and another crash, "
     + "recovery would undo {if loose.size == 1 { "it" } else { "them" }}: {changes.join(", and ")}."
@@ -119,15 +119,11 @@ fn records_text(records: [Lsn]) -> Text {
   "{if records.size == 1 { "record" } else { "records" }} {view.numbers(records)}"
 }
 
-fn change_in(database: Database, lsn: Lsn) -> Change {
-  database.log[lsn - 1].change() else panic("the record is a change")
-}
-
 fn describe(database: Database, lsn: Lsn) -> Text {
   page = page_name(database.page_of(lsn))
   if database.log[lsn - 1] is :image(_, _) { return "Record {lsn} is an image of page {page}." }
 
-  change = change_in(database, lsn)
+  change = database.change_in(lsn)
   kind: Text = if database.log[lsn - 1] is :compensation(_, undoes) {
     "compensation for record {undoes}"
   } else {
@@ -216,7 +212,7 @@ fn stamp_evidence(database: Database, lsn: Lsn) -> Text {
 }
 
 pub fn fate_evidence(database: Database, lsn: Lsn) -> Text {
-  transaction = change_in(database, lsn).transaction
+  transaction = database.change_in(lsn).transaction
   if recovery.find(database.log, record => record == :commit(transaction)) is some(commit) {
     "T{transaction} committed in record {commit}."
   } else if recovery.find(database.log, record => record == :abort(transaction)) is some(abort) {
@@ -250,7 +246,7 @@ fn jump_evidence(database: Database, step: Step, lsn: Lsn) -> List<Text> {
 }
 
 fn tear_evidence(database: Database, step: Step, number: PageNumber) -> List<Text> {
-  image = recovery.starting_page(database, number) else panic("a torn page has an image")
+  image = recovery.starting_page(database, number)
   name = page_name(number)
   var evidence: List<Text> = [
     "Page {name}'s checksum is bad, so it's part old and part new, and its stamp of {database.pages[number].stamp} proves nothing.",
@@ -274,7 +270,10 @@ fn consequence(database: Database, step: Step, fault: Fault) -> (Text, List<Harm
       "If recovery went on by the book from there"
     }
 
-    return (premise, harms(database, disk.accounts(), account => final_balance(harmed, account)))
+    return (
+      premise,
+      harms(database, disk.accounts(), account => recovery.final_balance(harmed, account)),
+    )
   }
 
   // Several skips together put the whole page at issue, and not one record's account.
@@ -285,7 +284,7 @@ fn consequence(database: Database, step: Step, fault: Fault) -> (Text, List<Harm
       harms(
         database,
         [skipped.account],
-        account => final_balance(database, account) - skipped.amount,
+        account => recovery.final_balance(database, account) - skipped.amount,
       ),
     )
   }
@@ -303,12 +302,12 @@ fn consequence(database: Database, step: Step, fault: Fault) -> (Text, List<Harm
   )
 }
 
-fn final_balance(database: Database, account: Account) -> Int {
-  recovery.recovered_balance(database, account) else panic("a torn page has an image")
-}
-
 fn harms(database: Database, accounts: [Account], gets: fn(Account) -> Int) -> List<Harm> {
   accounts
-    .map(account => Harm { account, gets: gets(account), owed: final_balance(database, account) })
+    .map(account => Harm {
+      account,
+      gets: gets(account),
+      owed: recovery.final_balance(database, account),
+    })
     .filter(harm => harm.gets != harm.owed)
 }

@@ -88,7 +88,7 @@ pub fn unfinished_work(database: Database) -> List<Fault> {
   var found = List<Fault>()
   for number, page in database.pages {
     if page.is_torn() {
-      image = recovery.starting_page(database, number) else panic("a torn page has an image")
+      image = recovery.starting_page(database, number)
       found.push(Fault { mistake: :trusted_torn_page, lsn: image.stamp })
     }
   }

@@ -55,7 +55,7 @@ pub fn disk_left(before: Database, step: Step, write: Write) -> Database {
     result.pages[number] == before.pages[number]
       or (step is :redo(lsn) | :undo(lsn)
         and before.log[lsn - 1].page() == number
-        and any record in before.log { record is :image(pictured, _) and pictured == number })
+        and textbook.has_image(before.log, number))
   }
 
   :redo(lsn) | :undo(lsn) = step else panic("no other step writes")
@@ -70,7 +70,7 @@ pub fn disk_left(before: Database, step: Step, write: Write) -> Database {
 
       // Nothing could mend a torn page that has no image, so its write is all or nothing.
       number = before.page_of(lsn)
-      if before.log.any(record => record is :image(pictured, _) and pictured == number) {
+      if recovery.has_image(before.log, number) {
         left.pages[number] = torn_page(number, before.pages[number], after.pages[number])
       }
     }

@@ -1,8 +1,9 @@
-// What redo and undo do to a disk, and what a textbook recovery would make of it. Nothing here
-// asks whether a step is wise.
+// What a log says, what redo and undo do to a disk, and what a textbook recovery would make of it.
+// Nothing here asks whether a step is wise.
 //
 // Records hold amounts and not balances, so applying one twice, or never, always shows.
 import ./disk { Account, Change, Database, Lsn, Page, PageNumber, Record, Transaction }
+import ./plans
 import ./textbook {
   amount_for, changes_page, is_ready_for, latest_image, needs_undo, outcome, to_redo, to_undo,
 }
@@ -44,6 +45,10 @@ pub fn is_committed(log: [Record], transaction: Transaction) -> Bool {
   log.has(:commit(transaction))
 }
 
+pub fn has_image(log: [Record], number: PageNumber) -> Bool {
+  log.any(record => record.is_image_of(number))
+}
+
 fn compensates(record: Record, lsn: Int) -> Bool {
   record is :compensation(_, undoes) and undoes == lsn
 }
@@ -62,6 +67,14 @@ pub fn is_loose(log: [Record], lsn: Lsn) -> Bool {
 }
 
 pub fn loose_updates(log: [Record]) -> List<Lsn> { find_all(log, (lsn, _) => is_loose(log, lsn)) }
+
+pub fn loose_updates_on(log: [Record], number: PageNumber) -> List<Lsn> {
+  claim every lsn in result { needs_undo(log, lsn) and changes_page(log[lsn - 1], number) }
+
+  claim result.is_empty() == not plans.has_loose_update(log, number)
+
+  find_all(log, (lsn, record) => record.page() == number and is_loose(log, lsn))
+}
 
 // What the account would gain if all the loose updates were undone. A loss is negative.
 pub fn gain_from_undos(log: [Record], account: Account) -> Int {
@@ -83,8 +96,13 @@ pub fn changes_after(log: [Record], number: PageNumber, stamp: Lsn) -> List<Lsn>
 }
 
 // The page that redo starts from: the one on the disk, or if that's torn, its latest image.
-// Returns none if it's torn and has no image.
-pub fn starting_page(database: Database, number: PageNumber) -> Page? {
+pub fn starting_page(database: Database, number: PageNumber) -> Page {
+  find_starting_page(database, number) else panic("a torn page has an image")
+}
+
+// Returns none if the page is torn and has no image, as it may be while an exercise is being
+// shrunk.
+pub fn find_starting_page(database: Database, number: PageNumber) -> Page? {
   spec image = latest_image(database.log, number, database.log.size)
   claim if database.pages[number].is_torn() {
     match result {
@@ -99,7 +117,7 @@ pub fn starting_page(database: Database, number: PageNumber) -> Page? {
 
   if not database.pages[number].is_torn() { return database.pages[number] }
   for index, record in reverse database.log {
-    if record is :image(pictured, balances) and pictured == number {
+    if record.is_image_of(number) and record is :image(_, balances) {
       return Page { stamp: index + 1, balances }
     }
   }
@@ -107,33 +125,41 @@ pub fn starting_page(database: Database, number: PageNumber) -> Page? {
   none
 }
 
-// The balance that a textbook recovery would reach. It redoes every change after the starting
-// page's stamp, and then undoes every loose update.
+// The balance that a textbook recovery would reach, or none if its page is torn and has no image.
 pub fn recovered_balance(database: Database, account: Account) -> Int? {
   claim result == outcome(database, account)
 
-  page = try starting_page(database, account.page)
+  balance_from(try find_starting_page(database, account.page), database.log, account)
+}
+
+// The same, for a disk that's known to be recoverable.
+pub fn final_balance(database: Database, account: Account) -> Int {
+  balance_from(starting_page(database, account.page), database.log, account)
+}
+
+// Redoes every change after the page's stamp, and then undoes every loose update.
+fn balance_from(page: Page, log: [Record], account: Account) -> Int {
   var balance = Int(page.balances[account.slot])
-  for index, record in database.log {
+  for index, record in log {
     invariant balance
       == page.balances[account.slot]
-        + to_redo(database.log, account, page.stamp, index)
-        - to_undo(database.log, account, index)
+        + to_redo(log, account, page.stamp, index)
+        - to_undo(log, account, index)
 
     if record.change() is some(change) and change.account == account {
       if index + 1 > page.stamp { balance += change.amount }
-      if is_loose(database.log, index + 1) { balance -= change.amount }
+      if is_loose(log, index + 1) { balance -= change.amount }
     }
   }
 
   balance
 }
 
-// The steps of that recovery, up to but not including `done`.
+// The steps of a textbook recovery, up to but not including `done`.
 pub fn textbook_steps(database: Database) -> List<Step> {
   var needed = List<Lsn>()
   for number, page in database.pages {
-    start = starting_page(database, number) else panic("a torn page has an image")
+    start = starting_page(database, number)
     if page.is_torn() { needed.push(start.stamp) }
     needed.append(changes_after(database.log, number, start.stamp))
   }
@@ -191,7 +217,7 @@ pub fn log_compensation(edit database: Database, lsn: Lsn) {
     )
   }
 
-  change = database.log[lsn - 1].change() else panic("only a change is undone")
+  change = database.change_in(lsn)
   database.log.push(:compensation(Change { ..change, amount: -change.amount }, lsn))
 }
 

@@ -244,7 +244,7 @@ pub fn relies_on_luck(database: Database, number: PageNumber, skipped: [Lsn]) ->
   if not database.pages[number].is_torn() { return false }
 
   images = recovery.find_all(database.log, (lsn, record) => {
-    record is :image(pictured, _) and pictured == number and not skipped.has(lsn)
+    record.is_image_of(number) and not skipped.has(lsn)
   })
 
   for image in images {
@@ -264,7 +264,7 @@ fn can_finish_without(database: Database, number: PageNumber, skipped: [Lsn]) ->
     database.log,
     (lsn, record) => record.page() == number and not skipped.has(lsn),
   )
-  loose = loose_updates_on(database.log, number)
+  loose = recovery.loose_updates_on(database.log, number)
 
   var trial = copy database, reached: List<Page> = [database.pages[number]], next = 0
   while reached.get(next) is some(page) {
@@ -297,16 +297,6 @@ fn can_finish_without(database: Database, number: PageNumber, skipped: [Lsn]) ->
   }
 
   false
-}
-
-pub fn loose_updates_on(log: [Record], number: PageNumber) -> List<Lsn> {
-  claim every lsn in result {
-    textbook.needs_undo(log, lsn) and textbook.changes_page(log[lsn - 1], number)
-  }
-
-  claim result.is_empty() == not plans.has_loose_update(log, number)
-
-  recovery.find_all(log, (lsn, record) => record.page() == number and recovery.is_loose(log, lsn))
 }
 
 // One safe undo leaves the page up to date, so the page's other undos are safe after it.

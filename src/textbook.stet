@@ -98,6 +98,10 @@ pub spec fn is_settled(log: [Record]) -> Bool {
   every account: Account { to_undo(log, account, log.size) == 0 }
 }
 
+pub spec fn has_image(log: [Record], page: Int) -> Bool {
+  any record in log { record is :image(pictured, _) and pictured == page }
+}
+
 // The number of the page's latest image up to record `last`, or 0 if it has none.
 pub spec fn latest_image(log: [Record], page: Int, last: Int) -> Int {
   claim 0 <= result <= log.size

@@ -90,7 +90,7 @@ fn has_half_done_rollback(database: Database) -> Bool {
 // balances, or one lucky step would mend it.
 fn has_page_to_rebuild(database: Database) -> Bool {
   number = database.pages.find_where(page => page.is_torn()) else return false
-  image = recovery.starting_page(database, number) else return false
+  image = recovery.find_starting_page(database, number) else return false
   not recovery.changes_after(database.log, number, image.stamp).is_empty()
     and not safety.has_right_balances(database, number)
     and not recovery.changes_after(database.log, number, 0).any(lsn => {

@@ -1,5 +1,5 @@
 // Which rows `--trim` leaves out of the log table.
-import ./disk { Database, Lsn, PageNumber, Record, Transaction }
+import ./disk { Database, Lsn, Record, Transaction }
 import ./recovery
 import ./textbook
 
@@ -29,7 +29,7 @@ fn is_finished(database: Database, transaction: Transaction) -> Bool {
 
   for index, record in database.log {
     if record is :update(change) and change.transaction == transaction {
-      if not is_on_page(database, index + 1, change.account.page) { return false }
+      if may_need_redo(database, index + 1) { return false }
     }
   }
 
@@ -37,11 +37,10 @@ fn is_finished(database: Database, transaction: Transaction) -> Bool {
 }
 
 // A torn page is rebuilt from an image, so whatever its stamp says, it may need any later update.
-fn is_on_page(database: Database, lsn: Lsn, number: PageNumber) -> Bool {
-  page = database.pages[number]
-  follows_an_image =
-    database.log[..lsn].any(record => record is :image(pictured, _) and pictured == number)
-  lsn <= page.stamp and not (page.is_torn() and follows_an_image)
+fn may_need_redo(database: Database, lsn: Lsn) -> Bool {
+  number = database.page_of(lsn)
+  not database.stamp_covers(lsn)
+    or (database.pages[number].is_torn() and recovery.has_image(database.log[..lsn], number))
 }
 
 // The numbers of the records that stay in the table.
