@@ -3,8 +3,7 @@ import ./disk { Account, Change, Database, Lsn, PageNumber }
 import ./mistakes { Fault, Mistake }
 import ./recovery { Step }
 import ./safety
-import ./textbook
-import ./view { change_text, page_name }
+import ./view { change_text, page_name, records_text }
 
 pub data Harm { account: Account, gets: Int, owed: Int }
 pub data Explanation { mistake: Mistake, evidence: List<Text>, premise: Text, harms: List<Harm> }
@@ -33,46 +32,6 @@ pub fn Explanation.sentences(self) -> List<Text> {
   @evidence + ["{@premise}, {losses.join(", and ")}."]
 }
 
-// What a step that was accepted did, or for a skip, why no redo is needed. `skips` are those that
-// stood before it.
-pub fn safe_step(before: Database, skips: [Lsn], step: Step, after: Database) -> Text {
-  match step {
-    :redo(lsn) => written(before, lsn, after)
-    :skip(lsn) => safe_skip(before, skips, lsn)
-    :undo(_) => "Logged compensation {after.log.size}. {written(before, after.log.size, after)}"
-    :done => "Every page is right."
-  }
-}
-
-fn written(before: Database, lsn: Lsn, after: Database) -> Text {
-  number = after.page_of(lsn)
-  name = page_name(number)
-  change = after.log[lsn - 1].change()
-    else return "Page {name} now matches its image, and is stamped {lsn}."
-  from = before.pages[number].balances[change.account.slot]
-  to = after.pages[number].balances[change.account.slot]
-  effect = "{change.account.name()} goes from {from} to {to}, and page {name} is stamped {lsn}."
-  if before.pages[number].is_torn() {
-    return "{effect} That was lucky: the page was torn, and only its image is sure to mend that."
-  }
-
-  if lsn > before.pages[number].stamp { return effect }
-  lacking = records_text(recovery.changes_after(after.log, number, lsn))
-  "{effect} That was lucky: its stamp already covered record {lsn}. It now lacks {lacking}."
-}
-
-fn safe_skip(database: Database, skips: [Lsn], lsn: Lsn) -> Text {
-  reason = why_skip(database, lsn)
-  if not skips.has(lsn)
-      and database.log[lsn - 1].page() is some(number)
-      and safety.relies_on_luck(database, number, skips.list() + [lsn])
-      and not safety.relies_on_luck(database, number, skips) {
-    return "{reason} Your skips now rely on luck: the page is torn, and only its image is sure to mend that."
-  }
-
-  reason
-}
-
 pub fn why_skip(database: Database, lsn: Lsn) -> Text {
   number = database.log[lsn - 1].page() else return "Record {lsn} changes no page."
   name = page_name(number)
@@ -88,35 +47,6 @@ pub fn why_skip(database: Database, lsn: Lsn) -> Text {
   }
 
   "Page {name} can still reach the right balances without record {lsn}."
-}
-
-// A paragraph for each page of a finished disk that a new write and another crash would spoil. The
-// write's stamp would say that the page holds its loose updates, so they'd be undone with no redo.
-pub fn warnings(database: Database) -> List<Text> {
-  claim result.is_empty() == textbook.is_settled(database.log)
-
-  [0, 1, 2].filter_map(number => warning(database, number))
-}
-
-fn warning(database: Database, number: PageNumber) -> Text? {
-  var changes = List<Text>()
-  for slot in 0..disk.slot_count {
-    account = Account { page: number, slot }
-    gain = recovery.gain_from_undos(database.log, account)
-    if gain != 0 {
-      changes.push("{account.name()} would {if gain > 0 { "gain" } else { "lose" }} {gain.abs()}")
-    }
-  }
-
-  if changes.is_empty() { return none }
-  loose = recovery.loose_updates_on(database.log, number)
-  "Warning: nothing in the log takes back {records_text(loose)}, which never committed. "
-    + "After a new write to page {page_name(number)} and another crash, "
-    + "recovery would undo {if loose.size == 1 { "it" } else { "them" }}: {changes.join(", and ")}."
-}
-
-fn records_text(records: [Lsn]) -> Text {
-  "{if records.size == 1 { "record" } else { "records" }} {view.numbers(records)}"
 }
 
 fn describe(database: Database, lsn: Lsn) -> Text {

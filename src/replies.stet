@@ -1,5 +1,6 @@
 // The words of a sitting, laid out for the terminal. session.stet chooses which of them to say.
 import unicode/wrapping
+import ./acceptance
 import ./choice { Choice, spelled }
 import ./desk { Desk }
 import ./disk { Database, Lsn }
@@ -9,6 +10,7 @@ import ./recovery { Step }
 import ./tally { FirstMistake }
 import ./tutor { Advice }
 import ./view
+import ./warnings
 
 const line_width = 79
 
@@ -75,9 +77,14 @@ pub fn refused(step: Step, explanation: Explanation) -> Text {
 }
 
 pub fn accepted(before: Desk, step: Step, after: Desk) -> Text {
-  if step == :done { return recovered(after.database) }
+  effect = match step {
+    :redo(lsn) => acceptance.of_redo(before.database, lsn, after.database)
+    :skip(lsn) => acceptance.of_skip(before.database, before.skips, lsn)
+    :undo(_) => acceptance.of_undo(before.database, after.database)
+    :done => return recovered(after.database)
+  }
 
-  var reply = "Safe. {explain.safe_step(before.database, before.skips, step, after.database)}"
+  var reply = "Safe. {effect}"
   reopened = desk.reopened(before, step, after)
   if not reopened.is_empty() { reply.add(" Decide again: {view.numbers(reopened)}.") }
 
@@ -91,11 +98,11 @@ pub fn cut_short(after: Desk) -> Text { "{power_failed}\n{after.evidence()}" }
 fn recovered(database: Database) -> Text {
   var reply =
     "Recovered. Every account has its committed changes, and no others.\n{view.pages(database)}"
-  warnings = explain.warnings(database)
-  if warnings.is_empty() { return reply }
+  paragraphs = warnings.paragraphs(database)
+  if paragraphs.is_empty() { return reply }
 
   reply.add("\n")
-  for warning in warnings { reply.add(wrapped(warning)) }
+  for paragraph in paragraphs { reply.add(wrapped(paragraph)) }
   reply + by_the_book
 }
 

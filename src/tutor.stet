@@ -6,6 +6,7 @@ import ./recovery { Step }
 import ./safety
 import ./textbook { is_settled }
 import ./view { page_name }
+import ./warnings
 
 pub data Advice { step: Step, reason: Text }
 
@@ -14,7 +15,7 @@ pub fn hint(database: Database) -> Advice {
   // It says `done` exactly when that would be accepted with no warning.
   claim (result.step == :done) == (safety.is_safe(database, :done) and is_settled(database.log))
 
-  if safety.is_safe(database, :done) and explain.warnings(database).is_empty() {
+  if safety.is_safe(database, :done) and warnings.paragraphs(database).is_empty() {
     return advice(database, :done)
   }
 

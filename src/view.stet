@@ -12,6 +12,10 @@ pub fn signed(amount: i16) -> Text {
 
 pub fn numbers(records: [Lsn]) -> Text { records.map(lsn => "{lsn}").join(", ") }
 
+pub fn records_text(records: [Lsn]) -> Text {
+  "{if records.size == 1 { "record" } else { "records" }} {numbers(records)}"
+}
+
 pub fn change_text(change: Change) -> Text { "{change.account.name()} {signed(change.amount)}" }
 
 fn balance_cells(page: PageNumber, balances: Balances) -> List<Text> {
