@@ -58,6 +58,10 @@ pub fn accounts() -> List<Account> {
   List.filled_by(names.size, at => Account { page: at / slot_count, slot: at % slot_count })
 }
 
+pub fn accounts_on(page: PageNumber) -> List<Account> {
+  List.filled_by(slot_count, slot => Account { page, slot })
+}
+
 pub fn each_page<T>(make: fn(PageNumber) -> T) -> [T; page_count] { [make(0), make(1), make(2)] }
 
 pub fn each_slot(make: fn(Slot) -> i16) -> Balances { [make(0), make(1), make(2)] }

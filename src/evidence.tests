@@ -1,5 +1,5 @@
 // A fact-checker. It lists what could truly be said of a record, from the model's reading of the
-// disk's bytes, and an explanation may say nothing else. explain.tests checks the balances.
+// disk's bytes, and an explanation may say nothing else. refusal.tests checks the balances.
 import codec
 import random
 import ./choice { Choice, Scale }
@@ -9,6 +9,7 @@ import ./mistakes { Mistake }
 import ./model { Model, Row }
 import ./outage { after_any_outage }
 import ./recovery { Step }
+import ./refusal
 import ./safety
 import ./session { Session }
 import ./skips { can_skip_too_much_in }
@@ -217,7 +218,7 @@ fn is_true(plain: Model, lsn: Int, step: Step, sentence: Str) -> Bool {
 
 // The explanation of `done` may be about any record, but all of it has to be about the same one.
 fn check_refusal(database: Database, plain: Model, step: Step) {
-  explanation = explain.unsafe_step(database, step)
+  explanation = refusal.explained(database, step)
   records = match step {
     :redo(lsn) | :skip(lsn) | :undo(lsn) => List.filled(1, Int(lsn))
     :done => numbers_where(plain, row => row.kind is 'U' | 'R' | 'I')

@@ -4,9 +4,9 @@ import ./acceptance
 import ./choice { Choice, spelled }
 import ./desk { Desk }
 import ./disk { Database, Lsn }
-import ./explain { Explanation }
 import ./mistakes { Mistake }
 import ./recovery { Step }
+import ./refusal { Explanation }
 import ./tally { FirstMistake }
 import ./tutor { Advice }
 import ./view

@@ -3,10 +3,10 @@
 import ./choice { Choice, Scale }
 import ./desk { Desk }
 import ./disk
-import ./explain
 import ./mistakes { Mistake }
 import ./outage { Write }
 import ./recovery { Step }
+import ./refusal
 import ./replies
 import ./request
 import ./safety
@@ -297,7 +297,7 @@ fn Session.decide(edit self, step: Step) -> Text {
 fn Session.refuse(edit self, step: Step) -> Text {
   proved require @status == :playing
 
-  explanation = explain.unsafe_step(@desk.database, step, @desk.skips)
+  explanation = refusal.explained(@desk.database, step, @desk.skips)
   @tally.record(step, explanation.mistake)
   replies.refused(step, explanation)
 }

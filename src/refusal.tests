@@ -5,7 +5,7 @@ import ./samples { ana, beto, crashed, update }
 import ./shrink
 import ./traps { Trap }
 
-fn said(database: Database, step: Step) -> List<Text> { unsafe_step(database, step).sentences() }
+fn said(database: Database, step: Step) -> List<Text> { explained(database, step).sentences() }
 
 test "a lost write is explained by its commit and its page's stamp" {
   expect said(samples.buried_change(), :skip(2)) == [
@@ -58,7 +58,7 @@ test "skips that add up are blamed on as few as will do, however many that is" {
     :commit(1),
     :commit(2),
   ])
-  expect unsafe_step(database, :skip(2), [5, 4, 1, 3]).sentences() == [
+  expect explained(database, :skip(2), [5, 4, 1, 3]).sentences() == [
     "Record 2 is T1's update: Ana +40, on page A.",
     "Page A needs a redo of at least one of records 2, 3, 4, and this would skip them all.",
     "As the page stands, Ana would end up with 500 instead of 540, and Beto would end up with 500 instead of 525.",
@@ -85,7 +85,7 @@ test "a torn page whose balances are right is refused with no sentence about the
 test "skipping a change that a torn page doesn't even claim to hold is a lost write" {
   var database = samples.torn_page()
   database.pages[0].stamp = 1
-  expect unsafe_step(database, :skip(2)).mistake == :lost_write
+  expect explained(database, :skip(2)).mistake == :lost_write
   expect said(database, :skip(2))[2] == "Page A is torn, and no image of it comes after record 2."
 }
 
@@ -157,15 +157,15 @@ fn only_keeps_a_tear(database: Database, step: Step) -> Bool {
 
 // Returns the harms, having checked that there are some, and that they come true.
 fn checked_harms(database: Database, step: Step, had_outage: Bool = false) -> List<Harm> {
-  explanation = unsafe_step(database, step)
-  expect explanation.harms.is_empty() == (had_outage and only_keeps_a_tear(database, step))
-  ending = played_out(database, step, explanation.premise)
-  for harm in explanation.harms {
+  forecast = explained(database, step).forecast
+  expect forecast.harms.is_empty() == (had_outage and only_keeps_a_tear(database, step))
+  ending = played_out(database, step, forecast.premise)
+  for harm in forecast.harms {
     expect harm.gets == ending.pages[harm.account.page].balances[harm.account.slot]
     expect harm.gets != harm.owed
   }
 
-  explanation.harms
+  forecast.harms
 }
 
 test "the harm of a skipped image comes true" {
