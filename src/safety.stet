@@ -23,11 +23,47 @@ pub fn applies(database: Database, step: Step) -> Bool {
 pub fn try_step(edit database: Database, edit skips: List<Lsn>, step: Step) -> Bool {
   require applies(database, step)
 
-  // No step changes what the disk would recover to, and one that's refused changes nothing.
-  claim every account: Account {
-    recovered_balance(database, account) == recovered_balance(old database, account)
+  // 1. When a step is accepted.
+
+  // The verdict is that of `is_safe`, so the two theorems below that function apply to it too.
+  claim result == is_safe(old database, step, old skips)
+
+  // A redo is accepted exactly when the page that it leaves would survive a second crash.
+  claim if step is :redo(lsn) and (old database).log[lsn - 1].page() is some(number) {
+    result == is_safe_redo(old database, number, sheet_of((old database).pages[number]), lsn)
   }
 
+  // An update that needs an undo can have it exactly when its page needs nothing but undos.
+  claim if has_logged_stamps(old database)
+      and step is :undo(lsn)
+      and textbook.needs_undo((old database).log, lsn)
+      and (old database).log[lsn - 1].page() is some(number) {
+    result == only_needs_undos(old database, number, sheet_of((old database).pages[number]))
+  }
+
+  // Nothing that committed is ever undone, and nothing is undone twice.
+  claim if has_logged_stamps(old database) and is_wrongful_undo(old database, step) { not result }
+
+  // A skip is accepted exactly when its page can be made right without it, or any that stands.
+  claim if has_logged_stamps(old database) and step is :skip(lsn) {
+    result == match database.log[lsn - 1].page() {
+      some(number) => can_finish(database, number, old skips + [lsn])
+      none => true
+    }
+  }
+
+  // `done` is accepted exactly when every page is whole and holds the balances that it recovers to.
+  claim if step is :done {
+    result == every account: Account {
+      not database.pages[account.page].is_torn()
+        and recovered_balance(database, account)
+          == Int(database.pages[account.page].balances[account.slot])
+    }
+  }
+
+  // 2. What a step changes.
+
+  // One that's refused changes nothing.
   claim result or (database == old database and skips == old skips)
 
   // One that's accepted writes what it says, and a skip or `done` writes nothing.
@@ -47,79 +83,36 @@ pub fn try_step(edit database: Database, edit skips: List<Lsn>, step: Step) -> B
     }
   }
 
-  // No step stamps a page beyond the log.
+  // A skip starts to stand exactly when it's accepted.
+  claim every lsn: Lsn {
+    if not (old skips).has(lsn) { skips.has(lsn) == (result and step == :skip(lsn)) }
+  }
+
+  // A redo of its record ends it, a redo of an earlier one of its page may, and nothing else does.
+  claim every lsn in old skips {
+    if result and step == :redo(lsn) {
+      not skips.has(lsn)
+    } else {
+      skips.has(lsn)
+        or (step is :redo(redone)
+          and redone < lsn
+          and database.log[lsn - 1].page() == database.log[redone - 1].page())
+    }
+  }
+
+  // 3. What stays true, whatever the step.
+
+  // The disk would recover to the same balances.
+  claim every account: Account {
+    recovered_balance(database, account) == recovered_balance(old database, account)
+  }
+
+  // No page is stamped beyond the log.
   claim if has_logged_stamps(old database) { has_logged_stamps(database) }
 
-  claim result == is_safe(old database, step, old skips)
-
-  // Skips never change the verdict on another kind of step.
-  claim if step is not :skip(_) { result == is_safe(old database, step) }
-
-  // A skip starts to stand only by being accepted, and stands until its record is redone, or an
-  // earlier one of its page is.
-  claim every lsn: Lsn {
-    if not result {
-      skips.has(lsn) == (old skips).has(lsn)
-    } else if step is :redo(redone) and lsn >= redone {
-      if skips.has(lsn) { lsn != redone and (old skips).has(lsn) }
-    } else {
-      skips.has(lsn) == ((old skips).has(lsn) or step == :skip(lsn))
-    }
-  }
-
-  claim every lsn in old skips {
-    skips.has(lsn)
-      or (step is :redo(redone) and database.log[lsn - 1].page() == database.log[redone - 1].page())
-  }
-
-  // Whatever the step, every page can still be made right without the skips that then stand.
+  // Every page can still be made right without the skips that then stand.
   claim if has_logged_stamps(old database) and has_no_dead_end(old database, old skips) {
     has_no_dead_end(database, skips)
-  }
-
-  // A skip is accepted exactly when its page can be made right without it, or any that stands.
-  claim if has_logged_stamps(old database) and step is :skip(lsn) {
-    result == match database.log[lsn - 1].page() {
-      some(number) => can_finish(database, number, old skips + [lsn])
-      none => true
-    }
-  }
-
-  // A new skip leaves the search a way to make its page right without any that stand.
-  claim if result
-      and step is :skip(lsn)
-      and not (old skips).has(lsn)
-      and database.log[lsn - 1].page() is some(number) {
-    can_finish_without(database, number, skips)
-  }
-
-  // A redo is accepted exactly when the page that it leaves would survive a second crash.
-  claim if step is :redo(lsn) and (old database).log[lsn - 1].page() is some(number) {
-    result == is_safe_redo(old database, number, sheet_of((old database).pages[number]), lsn)
-  }
-
-  // An update that needs an undo can have it exactly when its page needs nothing but undos.
-  claim if has_logged_stamps(old database)
-      and step is :undo(lsn)
-      and textbook.needs_undo((old database).log, lsn)
-      and (old database).log[lsn - 1].page() is some(number) {
-    result == only_needs_undos(old database, number, sheet_of((old database).pages[number]))
-  }
-
-  // Pages can be redone in any interleaving, and a page's updates undone in any order.
-  claim if is_next_redo(old database, step) { result }
-  claim if has_logged_stamps(old database) and is_due_undo(old database, step) { result }
-
-  // Nothing that committed is ever undone, and nothing is undone twice.
-  claim if has_logged_stamps(old database) and is_wrongful_undo(old database, step) { not result }
-
-  // `done` is accepted exactly when every page is whole and holds those balances.
-  claim if step is :done {
-    result == every account: Account {
-      not database.pages[account.page].is_torn()
-        and recovered_balance(database, account)
-          == Int(database.pages[account.page].balances[account.slot])
-    }
   }
 
   if not is_safe(database, step, skips) { return false }
@@ -179,6 +172,18 @@ pub fn is_safe(database: Database, step: Step, skips: [Lsn] = []) -> Bool {
     }
     :done => [0, 1, 2].all(number => is_page_right(database, number))
   }
+}
+
+pub proof fn skips_change_no_other_verdict(database: Database, step: Step, skips: [Lsn]) {
+  require applies(database, step), step is not :skip(_)
+  claim is_safe(database, step, skips) == is_safe(database, step)
+}
+
+// Pages can be redone in any interleaving, and a page's updates undone in any order.
+pub proof fn any_order_of_the_books_steps_is_safe(database: Database, step: Step, skips: [Lsn]) {
+  require is_next_redo(database, step)
+    or (has_logged_stamps(database) and is_due_undo(database, step))
+  claim if is_safe(database, step, skips) returns is_accepted { is_accepted }
 }
 
 // Returns a disk that the step could leave behind, and that would recover to other balances.
