@@ -1,6 +1,5 @@
 // A fact-checker. It lists what could truly be said of a record, from the model's reading of the
 // disk's bytes, and an explanation may say nothing else. refusal.tests checks the balances.
-import codec
 import random
 import ./choice { Choice, Scale }
 import ./disk { Database }
@@ -13,6 +12,7 @@ import ./refusal
 import ./safety
 import ./session { Session }
 import ./skips { can_skip_too_much_in }
+import ./student { disk_on_show, spaced_once }
 import ./traps { Trap }
 import ./tutor
 
@@ -304,7 +304,7 @@ test "the trap that an exercise announces is true of its bytes, full or shrunken
 ) {
   set_time_limit(120s)
   choice = Choice { trap: each(Trap.all), seed, scale }
-  opening = Session(choice).opening().words().list().join(" ")
+  opening = spaced_once(Session(choice).opening())
   plain = model.read(choice.crashed_disk().encode(), [])
   expect true_traps(plain).any(words => opening.contains("The trap: {words}."))
 }
@@ -318,16 +318,6 @@ fn would_done_make(plain: Model, mistake: Mistake) -> Bool {
       and (facts.is_on_page() or facts.is_committed() or is_update_on_page)
       and facts.bears_out(:done, mistake)
   })
-}
-
-// Reads the disk back from the sitting's hex dump.
-pub fn disk_on_show(edit sitting: Session) -> Database {
-  var bytes = List<u8>()
-  for line in sitting.respond("bytes").lines() {
-    bytes.append(codec.from_hex(line.words().list()[1..17].join("")) else panic("it's in hex"))
-  }
-
-  disk.decode(bytes)
 }
 
 // Room as NOTES.md defines it. Before each of the book's steps, a student tries every step that

@@ -3,16 +3,9 @@
 import random
 import ./choice { Choice, Scale }
 import ./session { Session }
+import ./student { after, enter, hinted_step, power_failed, random_step, spaced_once }
 import ./traps { Trap }
 import ./tutor
-
-const power_failed = "Safe, but the power failed during that step. This is what the disk holds now."
-
-pub fn after(choice: Choice, lines: [Str]) -> Session {
-  var sitting = Session(choice)
-  for line in lines { _ = sitting.respond(line) }
-  sitting
-}
 
 // Takes the step that's cut short, and returns the lines of the evidence that's then shown.
 fn lose_power(edit sitting: Session, line: Str) -> List<Text> {
@@ -22,13 +15,9 @@ fn lose_power(edit sitting: Session, line: Str) -> List<Text> {
   shown.lines().map(row => "{row}")
 }
 
-fn finish(edit sitting: Session, lines: [Str]) {
-  for line in lines { expect sitting.respond(line).starts_with("Safe. ") }
-  expect sitting.respond("done").starts_with("Recovered.")
-}
-
 test "a redo that's cut short has to be made again, and the power fails only once" {
-  var sitting = after(Choice { trap: :lost_write, seed: 7, outage: 2 }, ["redo 4", "redo 1"])
+  var sitting =
+    after(Choice { trap: :lost_write, seed: 7, outage: 2 }, ["redo 4 # unsafe", "redo 1"])
   expect lose_power(edit sitting, "redo 2")[1..3] == [
     "  A     ok        0      Ana 410     Beto 550   Camila 420",
     "  B     ok        1      Diego 610   Elena 875  Felipe 680",
@@ -36,7 +25,7 @@ test "a redo that's cut short has to be made again, and the power fails only onc
 
   expect sitting.respond("hint")
     == "Try redo 2. Page A is stamped 0, and this is its next change.\n"
-  finish(edit sitting, ["redo 2", "redo 3", "redo 4"])
+  enter(edit sitting, ["redo 2", "redo 3", "redo 4", "done"])
   expect sitting.closing()
     .starts_with("Finished, with 1 unsafe step. The first was step 1, redo 4,")
 }
@@ -54,7 +43,7 @@ test "an undo whose page is cut short is in the log, and isn't to be made again"
     "  - Record 11 is already its compensation.",
   ]
 
-  finish(edit sitting, ["redo 11", "undo 4", "undo 1"])
+  enter(edit sitting, ["redo 11", "undo 4", "undo 1", "done"])
 }
 
 test "a torn compensation counts for nothing, and acting on it gets no verdict" {
@@ -76,7 +65,7 @@ test "a torn compensation counts for nothing, and acting on it gets no verdict" 
   expect sitting.respond("redo 2").starts_with("Record 2 changes no balance")
   expect sitting.respond("skip 3") == "Safe. Record 3 changes no page.\n"
   expect sitting.respond("undo 1").starts_with("Safe. Logged compensation 4. Beto goes from 495")
-  finish(edit sitting, [])
+  enter(edit sitting, ["done"])
   expect sitting.is_clean_pass() and sitting.closing().starts_with("No mistakes, with 1 hint.")
 }
 
@@ -86,7 +75,7 @@ test "skips are forgotten, and steps still count" {
     == "  B     BAD       11     Diego 830   Elena 710  Felipe 585"
   expect sitting.respond("skip 7") == "Safe. Page C is whole, so it can do without this image.\n"
   expect sitting.respond("redo 12").starts_with("UNSAFE: redo 12 trusts a torn page.")
-  finish(edit sitting, ["redo 11", "redo 12", "redo 5", "undo 6", "undo 2"])
+  enter(edit sitting, ["redo 11", "redo 12", "redo 5", "undo 6", "undo 2", "done"])
   expect sitting.closing()
     .starts_with("Finished, with 1 unsafe step. The first was step 5, redo 12,")
 }
@@ -104,7 +93,7 @@ test "done is refused while a page is torn, though its balances are right" {
     "The disk is unchanged. Try another step, or type shrink for a smaller exercise.",
   ]
 
-  finish(edit sitting, ["redo 4", "redo 5"])
+  enter(edit sitting, ["redo 4", "redo 5", "done"])
   expect sitting.closing()
     .ends_with("To start again:\n  recover play torn-page 7 --small --outage 2\n")
 }
@@ -121,7 +110,7 @@ test "a finish before the outage says so, and is still a pass" {
   expect closing_begins(undone, ["undo 1", "quit"]) == "Not finished. To start again:"
 
   redone = Choice { trap: :lost_write, seed: 7, scale: :small(none), outage: 2 }
-  expect closing_begins(redone, ["undo 1", "redo 1", "done"])
+  expect closing_begins(redone, ["undo 1 # unsafe", "redo 1", "done"])
     == "The outage never came, since you made 1 write."
   expect closing_begins(Choice { ..redone, trap: :already_written }, ["done"])
     == "The outage never came, since you made 0 writes."
@@ -133,14 +122,16 @@ fn offered(choice: Choice, lines: [Str]) -> Text {
 }
 
 test "a closing moves an outage that has struck to the first write of its sort" {
-  expect offered(Choice { trap: :lost_write, seed: 7, outage: 2 }, ["redo 4", "redo 1", "redo 2"])
-    == "lost-write 7 --keep jumped-stamp --outage 1"
-  expect offered(Choice { trap: :torn_page, seed: 7, outage: 2 }, ["redo 11", "redo 12", "redo 12"])
-    == "torn-page 7 --keep trusted-torn-page --outage 1"
+  expect offered(Choice { trap: :lost_write, seed: 7, outage: 2 }, [
+    "redo 4 # unsafe", "redo 1", "redo 2 # outage",
+  ]) == "lost-write 7 --keep jumped-stamp --outage 1"
+  expect offered(Choice { trap: :torn_page, seed: 7, outage: 2 }, [
+    "redo 11", "redo 12 # outage", "redo 12 # unsafe",
+  ]) == "torn-page 7 --keep trusted-torn-page --outage 1"
 
   small = Choice { trap: :torn_commit, seed: 3, scale: :small(none), outage: 1 }
-  expect offered(small, ["undo 1", "undo 1", "done"]) == "torn-commit 3 --outage 5"
-  expect offered(Choice { ..small, outage: 2 }, ["undo 1", "redo 3", "done"])
+  expect offered(small, ["undo 1 # outage", "undo 1", "done"]) == "torn-commit 3 --outage 5"
+  expect offered(Choice { ..small, outage: 2 }, ["undo 1 # outage", "redo 3", "done"])
     == "torn-commit 3 --outage 6"
 }
 
@@ -148,18 +139,19 @@ test "an outage that hasn't struck is dropped, unless the offer is to start agai
   small = Choice { trap: :torn_commit, seed: 3, scale: :small(none), outage: 3 }
   expect offered(small, ["undo 1", "done"]) == "torn-commit 3"
   expect offered(small, ["undo 1"]) == "torn-commit 3 --small --outage 3"
-  expect offered(Choice { trap: :lost_write, seed: 7, outage: 2 }, ["redo 4"])
+  expect offered(Choice { trap: :lost_write, seed: 7, outage: 2 }, ["redo 4 # unsafe"])
     == "lost-write 7 --keep jumped-stamp"
 }
 
 test "an outage is dropped if the other exercise has no write of its sort" {
-  var sitting = after(Choice { trap: :uncommitted, seed: 2, outage: 1 }, ["redo 3"])
+  var sitting = after(Choice { trap: :uncommitted, seed: 2, outage: 1 }, ["redo 3 # outage"])
   expect sitting.respond("shrink").lines()[2] == "Exercise uncommitted 2 --small"
 }
 
 test "after shrinking, writes count from 1 and the student meets the outage again" {
   var sitting = after(Choice { trap: :uncommitted, seed: 2, outage: 8 }, [
-    "redo 3", "redo 4", "redo 5", "redo 7", "redo 8", "redo 9", "undo 5", "undo 5",
+    "redo 3", "redo 4", "redo 5", "redo 7", "redo 8", "redo 9", "undo 5 # outage",
+    "undo 5 # unsafe",
   ])
   expect sitting.respond("shrink").lines().first_items(5) == [
     "Shrunk to 1 record, with the same trap. It still has room for a step that takes",
@@ -171,7 +163,7 @@ test "after shrinking, writes count from 1 and the student meets the outage agai
 
   expect lose_power(edit sitting, "undo 1").last()
     == "  2  ok        T1   compensation  A     Camila +40, undoes 1"
-  finish(edit sitting, ["redo 2"])
+  enter(edit sitting, ["redo 2", "done"])
   expect sitting.closing()
     == "No mistakes. Now try the full exercise:\n  recover play uncommitted 2 --outage 8\n"
 }
@@ -201,7 +193,7 @@ fn moved(sort: u8, choice: Choice) -> Text {
 
 fn follow_hints(edit sitting: Session) {
   while sitting.status == :playing {
-    reply = sitting.respond(sitting.respond("hint").trim_prefix("Try ").cut('.').0)
+    reply = sitting.respond(hinted_step(sitting.respond("hint")))
     expect reply.starts_with("Safe") or reply.starts_with("Recovered.")
     expect not reply.contains("Warning") and not reply.contains("lucky")
   }
@@ -236,16 +228,14 @@ test "hints finish with no mistake or warning, whether the outage is behind or a
   set_time_limit(120s)
   var rng = random.new(seed)
   var sitting = Session(Choice { trap: each(Trap.all), seed, scale, outage: 1 + rng.below(12) })
-  for _ in 0..rng.below(200) {
-    _ = sitting.respond("{["redo", "skip", "undo"][rng.below(3)]} {1 + rng.below(24)}")
-  }
+  for _ in 0..rng.below(200) { _ = sitting.respond(random_step(edit rng, 24)) }
 
   follow_hints(edit sitting)
 }
 
 test "the help page explains outages, and the warning after done" {
   var sitting = Session(Choice { trap: :lost_write, seed: 7 })
-  page = sitting.respond("help").words().list().join(" ")
+  page = spaced_once(sitting.respond("help"))
   expect page.contains("With --outage N, the power fails once more, during your Nth write.")
   expect page.contains("so done warns you. A warning isn't a mistake.")
 }

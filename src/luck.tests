@@ -1,11 +1,11 @@
 // Steps that are only safe by luck. skips.tests checks these cautions against the model.
 import ./choice { Choice }
-import ./interruptions { after }
+import ./student { after, enter }
 
 // The outage has torn page A, whose only image is record 10.
 test "skipping a torn page's only image gets a caution, which isn't repeated" {
   var sitting = after(Choice { trap: :torn_page, seed: 7, outage: 5 }, [
-    "redo 11", "redo 12", "redo 5", "undo 6",
+    "redo 11", "redo 12", "redo 5", "undo 6 # outage",
   ])
   expect sitting.respond("skip 10").lines() == [
     "Safe. Page A can still reach the right balances without record 10. Your skips",
@@ -19,14 +19,14 @@ test "skipping a torn page's only image gets a caution, which isn't repeated" {
     "page was torn, and only its image is sure to mend that.",
   ]
 
-  for line in ["redo 14", "undo 2", "done"] { _ = sitting.respond(line) }
+  enter(edit sitting, ["redo 14", "undo 2", "done"])
   expect sitting.is_clean_pass()
 }
 
 // The outage has torn page C. Its image is record 6, which lacks record 7.
 test "so does skipping a change that the page would need after its image" {
   var sitting =
-    after(Choice { trap: :torn_page, seed: 0, outage: 3 }, ["redo 2", "redo 6", "redo 7"])
+    after(Choice { trap: :torn_page, seed: 0, outage: 3 }, ["redo 2", "redo 6", "redo 7 # outage"])
   expect sitting.respond("skip 7").contains("now rely on luck")
   expect sitting.respond("skip 6")
     == "Safe. Page C can still reach the right balances without record 6.\n"

@@ -1,6 +1,7 @@
 // These tests run the real main on a simulated machine.
 import server/scenarios { becomes_true, run_command, start_command }
 import ./recovery
+import ./student { spaced_once }
 
 fn with_tool(scene: fn()) { scenarios.run(main, autostart: false, scene) }
 
@@ -251,7 +252,7 @@ test "the exit code and the closing words follow from the replies on the screen"
 
     expect result.exit_code
       == if is_finished and refusals.is_empty() and not has_shrunk { 0 } else { 1 }
-    output = result.stdout.words().list().join(" ")
+    output = spaced_once(result.stdout)
     expect output.contains("No mistakes") == (is_finished and refusals.is_empty())
     if refusals.first() is some(first) {
       progress = if is_finished { "Finished" } else { "Not finished" }

@@ -1,6 +1,6 @@
 // The marks in the log table. skips.tests checks them against the model.
 import ./choice { Choice }
-import ./interruptions { after }
+import ./student { after }
 
 // What `show` marks after these lines, as in "6 undone".
 fn marks_after(choice: Choice, lines: [Str]) -> List<Text> {
@@ -26,7 +26,7 @@ test "an update that's redone after its undo is marked so, until its compensatio
 
 test "an outage forgets an undo whose mark wasn't showing" {
   choice = Choice { trap: :uncommitted, seed: 1, scale: :small(none), outage: 4 }
-  expect marks_after(choice, ["undo 1", "redo 1", "redo 2", "redo 2"]) == ["2 redone"]
+  expect marks_after(choice, ["undo 1", "redo 1", "redo 2 # outage", "redo 2"]) == ["2 redone"]
 }
 
 // Records 1 and 3 are both images of page B.

@@ -1,10 +1,10 @@
 // A student who does what a refused `done` says. These tests go by what's typed and what's printed.
 import random
 import ./choice { Choice, Scale }
-import ./evidence { disk_on_show }
 import ./model { Model }
 import ./outage { WriteNumber }
 import ./session { Session }
+import ./student { disk_on_show, enter, random_step, spaced_once }
 import ./traps { Trap }
 
 test "done says what has to be redone before the redo that it calls for" {
@@ -17,7 +17,7 @@ test "done says what has to be redone before the redo that it calls for" {
     "  - As the page stands, Elena would end up with 550 instead of 630.",
   ]
 
-  for line in ["redo 4", "redo 6"] { expect sitting.respond(line).starts_with("Safe.") }
+  enter(edit sitting, ["redo 4", "redo 6"])
 }
 
 test "it does so before an undo too, and not before a step that's safe as it is" {
@@ -27,7 +27,7 @@ test "it does so before an undo too, and not before a step that's safe as it is"
     "  - First redo record 8, which page A still lacks.",
   ]
 
-  for line in ["redo 8", "undo 1"] { expect sitting.respond(line).starts_with("Safe.") }
+  enter(edit sitting, ["redo 8", "undo 1"])
   expect sitting.respond("done").lines()[4..6] == [
     "  - A committed change that's missing has to be redone.",
     "  - As the page stands, Irene would end up with 780 instead of 820.",
@@ -75,7 +75,7 @@ fn steps_called_for(sitting: Session, plain: Model, refusal: Str) -> List<Text> 
 
 fn obey_until_recovered(take sitting: Session) {
   loop {
-    reply = sitting.respond("done").words().list().join(" ")
+    reply = spaced_once(sitting.respond("done"))
     if reply.starts_with("Recovered.") { return }
 
     plain = model.read(disk_on_show(edit sitting).encode(), [])
@@ -97,8 +97,6 @@ test "from anywhere, a student who obeys each refused done finishes with no othe
     Session(Choice { trap: each(Trap.all), seed, scale, outage: WriteNumber.of(rng.below(8)) })
   for _ in 0..4 {
     obey_until_recovered(sitting)
-    for _ in 0..25 {
-      _ = sitting.respond("{["redo", "skip", "undo"][rng.below(3)]} {1 + rng.below(20)}")
-    }
+    for _ in 0..25 { _ = sitting.respond(random_step(edit rng, 20)) }
   }
 }

@@ -2,6 +2,7 @@ import random
 import ./exercise
 import ./samples
 import ./shrink
+import ./student { enter }
 import ./traps { Trap }
 import ./view
 
@@ -36,7 +37,7 @@ test "the first mistake is the one that's pinpointed, and work goes on after it"
   expect session.respond("done").starts_with("UNSAFE: done keeps a change that never committed.")
   expect session.respond("show") == before and session.status == :playing
 
-  for line in ["redo 2", "undo 1", "done"] { _ = session.respond(line) }
+  enter(edit session, ["redo 2", "undo 1", "done"])
   expect session.status == :finished and not session.is_clean_pass()
   expect session.closing()
     .starts_with("Finished, with 2 unsafe steps. The first was step 2, skip 2,")
@@ -44,7 +45,7 @@ test "the first mistake is the one that's pinpointed, and work goes on after it"
 
 test "a sitting that has ended stays as it was" {
   var session = sitting(samples.torn_commit())
-  for line in ["undo 1", "done"] { _ = session.respond(line) }
+  enter(edit session, ["undo 1", "done"])
   for line in ["redo 1", "shrink", "quit"] { expect session.respond(line) == "" }
   expect session.is_clean_pass()
 }
@@ -69,7 +70,7 @@ test "the help page says how to write a comment" {
 
 test "redoing an image reopens the decisions after it" {
   var session = sitting(samples.torn_page())
-  for line in ["redo 1", "redo 2", "redo 3"] { _ = session.respond(line) }
+  enter(edit session, ["redo 1", "redo 2", "redo 3"])
   expect session.respond("show").count("<- redone") == 3
   expect session.respond("redo 1") == "Safe. Page A now matches its image, and is stamped 1.\n"
   expect session.respond("show").count("<- redone") == 1
@@ -107,7 +108,7 @@ test "a hint takes no step, and is counted" {
   var session = sitting(samples.torn_commit())
   expect session.respond("hint").starts_with("Try undo 1. Record 2 looks like T1's commit")
   expect session.desk.database == samples.torn_commit()
-  for line in ["undo 1", "done"] { _ = session.respond(line) }
+  enter(edit session, ["undo 1", "done"])
   expect session.closing() == "No mistakes, with 1 hint.\n"
 }
 
@@ -138,14 +139,14 @@ test "an exercise with no room for the mistake that it was to keep says so, and 
     "The power failed, and this is what the disk holds. The trap: a committed change",
   ]
 
-  for line in ["redo 1", "done"] { _ = session.respond(line) }
+  enter(edit session, ["redo 1", "done"])
   expect session.closing()
     == "No mistakes. Now try the full exercise:\n  recover play lost-write 7\n"
 }
 
 test "shrink says when it drops a mistake that was made off the book's path" {
   var session = Session(Choice { trap: :torn_page, seed: 6102 })
-  for line in ["redo 4", "redo 10", "undo 5"] { _ = session.respond(line) }
+  enter(edit session, ["redo 4", "redo 10", "undo 5 # unsafe"])
   expect session.respond("shrink").lines().first_items(4) == [
     "Shrunk to 5 records, with the same trap.",
     "",
@@ -186,7 +187,7 @@ test "shrink declines without saying that no shorter exercise exists" {
 test "solving the shrunken exercise leads back to the full one, and doesn't pass it" {
   var session = Session(Choice { trap: :lost_write, seed: 7 })
   expect session.respond("shrink").starts_with("Shrunk to 2 records, with the same trap.\n")
-  for line in ["redo 1", "done"] { _ = session.respond(line) }
+  enter(edit session, ["redo 1", "done"])
   expect session.status == :finished and not session.is_clean_pass()
   expect session.closing()
     == "No mistakes. Now try the full exercise:\n  recover play lost-write 7\n"

@@ -7,21 +7,11 @@ import ./model { Model }
 import ./outage { WriteNumber }
 import ./recovery
 import ./session { Session }
+import ./student { after, enter, spaced_once }
 import ./traps { Trap }
 
-// A sitting at a full exercise, after some steps that have to be accepted.
-fn after(trap: Trap, seed: u64, lines: [Str]) -> Session {
-  var sitting = Session(Choice { trap, seed })
-  accept(edit sitting, lines)
-  sitting
-}
-
-fn accept(edit sitting: Session, lines: [Str]) {
-  for line in lines { expect sitting.respond(line).starts_with("Safe.") }
-}
-
 test "skipping a committed change and then the image that has it is stopped at the image" {
-  var sitting = after(:torn_page, 7, ["skip 5"])
+  var sitting = after(Choice { trap: :torn_page, seed: 7 }, ["skip 5"])
   expect sitting.respond("skip 7").lines() == [
     "UNSAFE: skip 7 leaves its page no way to recover.",
     "  - Record 7 is an image of page C.",
@@ -40,7 +30,7 @@ test "skipping a committed change and then the image that has it is stopped at t
 }
 
 test "in the other order it's stopped at the change, and a harmless skip isn't blamed" {
-  var sitting = after(:torn_page, 7, ["skip 7", "skip 1"])
+  var sitting = after(Choice { trap: :torn_page, seed: 7 }, ["skip 7", "skip 1"])
   expect sitting.respond("skip 5").lines().first_items(4) == [
     "UNSAFE: skip 5 leaves its page no way to recover.",
     "  - Record 5 is T3's update: Gloria -25, on page C.",
@@ -48,20 +38,22 @@ test "in the other order it's stopped at the change, and a harmless skip isn't b
     "    them all.",
   ]
 
-  accept(edit sitting, ["redo 5", "redo 11", "redo 12", "undo 6", "undo 2"])
+  enter(edit sitting, ["redo 5", "redo 11", "redo 12", "undo 6", "undo 2"])
   expect sitting.respond("done").starts_with("Recovered.")
   expect sitting.closing()
     .starts_with("Finished, with 1 unsafe step. The first was step 3, skip 5,")
 }
 
 test "a redo takes its record's skip back" {
-  var sitting = after(:torn_page, 7, ["skip 5", "redo 5", "skip 7", "redo 11", "redo 12"])
-  accept(edit sitting, ["undo 6", "undo 2"])
+  var sitting = after(Choice { trap: :torn_page, seed: 7 }, [
+    "skip 5", "redo 5", "skip 7", "redo 11", "redo 12",
+  ])
+  enter(edit sitting, ["undo 6", "undo 2"])
   expect sitting.respond("done").starts_with("Recovered.") and sitting.is_clean_pass()
 }
 
 test "a torn page's images can't both be skipped" {
-  var sitting = after(:torn_page, 4, ["skip 1"])
+  var sitting = after(Choice { trap: :torn_page, seed: 4 }, ["skip 1"])
   expect sitting.respond("skip 3").lines().first_items(6) == [
     "UNSAFE: skip 3 leaves its page no way to recover.",
     "  - Record 3 is an image of page B.",
@@ -71,12 +63,12 @@ test "a torn page's images can't both be skipped" {
     "    would end up with 780 instead of 940.",
   ]
 
-  accept(edit sitting, ["redo 3", "redo 4", "redo 6", "redo 8", "redo 9", "undo 8", "undo 7"])
+  enter(edit sitting, ["redo 3", "redo 4", "redo 6", "redo 8", "redo 9", "undo 8", "undo 7"])
   expect sitting.respond("done").starts_with("Recovered.")
 }
 
 test "of two skips that would each explain a refusal, the lower is named" {
-  var sitting = after(:torn_page, 0, ["skip 9", "skip 2"])
+  var sitting = after(Choice { trap: :torn_page, seed: 0 }, ["skip 9", "skip 2"])
   expect sitting.respond("skip 11").lines().first_items(6) == [
     "UNSAFE: skip 11 leaves its page no way to recover.",
     "  - Record 11 is an image of page B.",
@@ -88,21 +80,21 @@ test "of two skips that would each explain a refusal, the lower is named" {
 }
 
 test "redoing an image reopens its page's later skips" {
-  var sitting = after(:torn_page, 4, ["skip 3"])
+  var sitting = after(Choice { trap: :torn_page, seed: 4 }, ["skip 3"])
   expect sitting.respond("redo 1")
     == "Safe. Page B now matches its image, and is stamped 1. Decide again: 3.\n"
   expect sitting.respond("skip 3") == "Safe. Page B is whole, so it can do without this image.\n"
 }
 
 test "a redo that leaves its page needing a skipped record reopens it" {
-  var sitting = after(:uncommitted, 2, ["skip 5"])
+  var sitting = after(Choice { trap: :uncommitted, seed: 2 }, ["skip 5"])
   expect sitting.respond("redo 4")
     == "Safe. Diego goes from 640 to 600, and page B is stamped 4. Decide again: 5.\n"
   expect not sitting.respond("show").contains("<- skipped")
 }
 
 test "a skip that a redo leaves standing stays on the screen" {
-  var sitting = after(:uncommitted, 11, ["skip 8"])
+  var sitting = after(Choice { trap: :uncommitted, seed: 11 }, ["skip 8"])
   expect sitting.respond("redo 7") == "Safe. Hugo goes from 740 to 750, and page C is stamped 7.\n"
   expect sitting.respond("show").lines().last_items(3) == [
     "  7  ok        T3   update  C     Hugo +10    <- redone",
@@ -112,29 +104,31 @@ test "a skip that a redo leaves standing stays on the screen" {
 }
 
 test "done doesn't insist on the redo of a record that was safe to skip" {
-  var sitting = after(:torn_page, 7, ["skip 5", "redo 11", "redo 12", "undo 6", "undo 2"])
+  var sitting = after(Choice { trap: :torn_page, seed: 7 }, [
+    "skip 5", "redo 11", "redo 12", "undo 6", "undo 2",
+  ])
   reply = sitting.respond("done")
   expect reply.starts_with("UNSAFE: done loses a committed change.\n  - Record 5 ")
   expect not reply.contains("has to be redone")
 
-  accept(edit sitting, ["redo 7"])
+  enter(edit sitting, ["redo 7"])
   expect sitting.respond("done").starts_with("Recovered.")
 }
 
 test "done doesn't say that only a compensation will do, where an image would" {
   var sitting = Session(Choice { trap: :perfect_storm, seed: 685271, scale: :small(none) })
-  accept(edit sitting, ["undo 1", "redo 7", "redo 2", "skip 6"])
+  enter(edit sitting, ["undo 1", "redo 7", "redo 2", "skip 6"])
   reply = sitting.respond("done")
   expect reply.starts_with("UNSAFE: done loses part of a rollback.\n  - Record 6 ")
   expect not reply.contains("Nothing else will")
 
-  accept(edit sitting, ["redo 7", "redo 9", "undo 8"])
+  enter(edit sitting, ["redo 7", "redo 9", "undo 8"])
   expect sitting.respond("done").starts_with("Recovered.")
 }
 
 test "the help page says that skips add up, and that a redo takes one back" {
-  var sitting = after(:torn_page, 7, [])
-  page = sitting.respond("help").words().list().join(" ")
+  var sitting = after(Choice { trap: :torn_page, seed: 7 }, [])
+  page = spaced_once(sitting.respond("help"))
   expect page.contains("Skips add up") and page.contains("A redo takes its record's skip back.")
 }
 
@@ -152,7 +146,7 @@ pub fn can_skip_too_much_in(take sitting: Session, crashed: Database) -> Bool {
       if skipper.respond("skip {lsn}").contains("no way to recover") { return true }
     }
 
-    accept(edit sitting, ["{step}"])
+    enter(edit sitting, ["{step}"])
     undecided.retain(lsn => lsn != redone)
   }
 
@@ -160,7 +154,7 @@ pub fn can_skip_too_much_in(take sitting: Session, crashed: Database) -> Bool {
 }
 
 test "shrinking keeps room for skipping too much, and starts with no skip standing" {
-  var sitting = after(:torn_page, 7, ["skip 5"])
+  var sitting = after(Choice { trap: :torn_page, seed: 7 }, ["skip 5"])
   _ = sitting.respond("skip 7")
   smaller = Choice { trap: :torn_page, seed: 7, scale: :small(:skipped_all) }
   news = sitting.respond("shrink")
@@ -217,7 +211,7 @@ fn Walk.start_again(edit self, reply: Str) {
   @undos.clear()
 }
 
-fn Walk.reply_to(edit self, line: Str) -> Text { @sitting.respond(line).words().list().join(" ") }
+fn Walk.reply_to(edit self, line: Str) -> Text { spaced_once(@sitting.respond(line)) }
 
 fn Walk.skip(edit self, lsn: Int) {
   reply = @reply_to("skip {lsn}")

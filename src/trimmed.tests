@@ -1,10 +1,10 @@
 // Sittings with `--trim`. These tests go by what's typed and what's printed.
 import random
 import ./choice { Choice }
-import ./evidence { disk_on_show }
 import ./model { Model }
 import ./outage { WriteNumber }
 import ./session { Session }
+import ./student { disk_on_show, enter, hinted_step, random_step, spaced_once }
 import ./traps { Trap }
 
 fn trimmed(trap: Trap, seed: u64, fails_in: WriteNumber? = none) -> Session {
@@ -28,7 +28,7 @@ fn row_numbers(screen: Str) -> List<Int> { screen.lines().filter_map(line => row
 test "a transaction that the student finishes stays in the table" {
   var sitting = trimmed(:uncommitted, 1)
   expect sitting.opening().contains("  7  ok        T3   commit\nLeft out as finished: T2.\n\nType")
-  for line in ["redo 4", "undo 3", "undo 1"] { _ = sitting.respond(line) }
+  enter(edit sitting, ["redo 4", "undo 3", "undo 1"])
   expect log_table(sitting.respond("show")) == [
     "   #  checksum  txn  record        page  contents",
     "   1  ok        T1   update        A     Camila +40            <- undone",
@@ -77,7 +77,7 @@ test "with nothing to leave out, there's no line under the table" {
 
 test "the table after an outage is trimmed too" {
   var sitting = trimmed(:torn_commit, 1, 3)
-  for line in ["redo 6", "redo 7"] { _ = sitting.respond(line) }
+  enter(edit sitting, ["redo 6", "redo 7"])
   reply = sitting.respond("undo 7")
   expect row_numbers(reply) == [2, 3, 6, 7, 8, 9, 10]
   expect reply.ends_with("Elena +160, undoes 0\nLeft out as finished: T1.\n")
@@ -125,8 +125,6 @@ test "an outage that tears a page shows the transaction that it now needs" {
   expect row_numbers(reply).size == 14
 }
 
-fn spaced_once(line: Str) -> Text { line.words().list().join(" ") }
-
 // It's the untrimmed reply, less the rows of those transactions, and with a line that names them.
 fn check_reply(reply: Str, untrimmed: Str, left_out: [Int]) {
   expect reply.replace(" --trim", "").lines().filter(line => not is_in_log_table(line))
@@ -155,11 +153,11 @@ fn play_side_by_side(trap: Trap, seed: u64, fails_in: WriteNumber?) -> Bool {
     // The book never needs a row that the student wasn't shown, though they never type show.
     hint = sitting.respond("hint")
     expect hint == untrimmed.respond("hint")
-    advice = hint.trim_prefix("Try ").cut('.').0
+    advice = hinted_step(hint)
     expect advice == "done" or seen.any(lsn => advice.ends_with(" {lsn}"))
 
     turn += 1
-    guess = "{["redo", "skip", "undo"][rng.below(3)]} {1 + rng.below(20)}"
+    guess = random_step(edit rng, 20)
     line: Text = if turn <= 60 { guess } else { advice }
     reply = sitting.respond(line)
     var expected = untrimmed.respond(line)

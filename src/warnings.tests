@@ -5,16 +5,11 @@ import ./choice { Choice, Scale }
 import ./disk
 import ./model { Model }
 import ./session { Session }
+import ./student { after, enter, hinted_step }
 import ./traps { Trap }
 import ./tutor
 
 const by_the_book = "By the book, every uncommitted update is redone if missing, and then undone."
-
-fn after(trap: Trap, seed: u64, lines: [Str]) -> Session {
-  var sitting = Session(Choice { trap, seed })
-  for line in lines { _ = sitting.respond(line) }
-  sitting
-}
 
 // The lines of an accepted `done` that come after its table of pages.
 fn finish(edit sitting: Session) -> List<Text> {
@@ -24,7 +19,9 @@ fn finish(edit sitting: Session) -> List<Text> {
 }
 
 test "done warns of updates that a later crash would undo, and it isn't a mistake" {
-  var sitting = after(:uncommitted, 2, ["redo 3", "redo 7", "redo 9", "redo 8", "undo 1"])
+  var sitting = after(Choice { trap: :uncommitted, seed: 2 }, [
+    "redo 3", "redo 7", "redo 9", "redo 8", "undo 1",
+  ])
   expect finish(edit sitting) == [
     "",
     "Warning: nothing in the log takes back records 4, 5, which never committed.",
@@ -37,7 +34,7 @@ test "done warns of updates that a later crash would undo, and it isn't a mistak
 }
 
 test "each page gets its own warning, and the book's rule is given once" {
-  var sitting = after(:uncommitted, 11, ["redo 7", "undo 3"])
+  var sitting = after(Choice { trap: :uncommitted, seed: 11 }, ["redo 7", "undo 3"])
   expect finish(edit sitting) == [
     "",
     "Warning: nothing in the log takes back record 5, which never committed. After a",
@@ -51,7 +48,7 @@ test "each page gets its own warning, and the book's rule is given once" {
 }
 
 test "a warning gives an account's net amount, and comes only once done is accepted" {
-  var sitting = after(:uncommitted, 164, ["redo 3"])
+  var sitting = after(Choice { trap: :uncommitted, seed: 164 }, ["redo 3"])
   expect not sitting.respond("done").contains("Warning")
   _ = sitting.respond("undo 5")
   expect finish(edit sitting) == [
@@ -66,10 +63,10 @@ test "a warning gives an account's net amount, and comes only once done is accep
 }
 
 test "a hint gives the book's next step where done would get a warning" {
-  var sitting = after(:torn_page, 22, ["redo 5", "redo 9"])
+  var sitting = after(Choice { trap: :torn_page, seed: 22 }, ["redo 5", "redo 9"])
   expect sitting.respond("hint")
     == "Try redo 10. Page A is stamped 5, and this is its next change.\n"
-  for line in ["redo 10", "redo 11", "undo 11", "undo 10"] { _ = sitting.respond(line) }
+  enter(edit sitting, ["redo 10", "redo 11", "undo 11", "undo 10"])
   expect sitting.respond("hint")
     == "Try done. Every page is whole, and holds just the committed changes.\n"
   expect finish(edit sitting).is_empty() and sitting.closing() == "No mistakes, with 2 hints.\n"
@@ -141,10 +138,6 @@ test "wherever a student finishes, they're told just what a new write and a cras
   }
 }
 
-fn hinted_step(edit sitting: Session) -> Text {
-  sitting.respond("hint").trim_prefix("Try ").cut('.').0
-}
-
 test "from anywhere, hints say done as soon as it would get no warning, and get there" (
   seed: u64,
   scale: Scale,
@@ -160,7 +153,7 @@ test "from anywhere, hints say done as soon as it would get no warning, and get 
   for _ in 0..=2 * walk.plain.log.size {
     var finisher = copy walk.sitting
     reply = finisher.respond("done")
-    step = hinted_step(edit walk.sitting)
+    step = hinted_step(walk.sitting.respond("hint"))
     expect (step == "done") == (reply.starts_with("Recovered.") and not reply.contains("Warning"))
     if step == "done" { break }
     expect walk.sitting.respond(step).starts_with("Safe.")
