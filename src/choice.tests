@@ -1,3 +1,4 @@
+import ./disks { crashed_model }
 import ./model
 
 // Nothing proves that an exercise has a record to spare, and `history` panics if it has none.
@@ -29,8 +30,7 @@ test "no exercise starts with a step that would mend its torn page by luck" (
 ) {
   set_time_limit(120s)
   history = Choice { trap: each(Trap.torn_page, Trap.perfect_storm), seed, scale }.history()
-  plain =
-    model.read(history.crash(), disk.accounts().map(account => history.committed_balance(account)))
+  plain = crashed_model(history)
   expect plain.pages.count(page => not page.is_whole) == 1
   for index, row in plain.log {
     if row.kind is 'U' | 'R' and not plain.pages[row.page].is_whole {

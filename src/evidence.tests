@@ -3,10 +3,10 @@
 import random
 import ./choice { Choice, Scale }
 import ./disk { Database }
+import ./disks { after_any_outage, owed_balances }
 import ./explain
 import ./mistakes { Mistake }
 import ./model { Model, Row }
-import ./outage { after_any_outage }
 import ./recovery { Step }
 import ./refusal
 import ./safety
@@ -238,8 +238,7 @@ test "each mistake's name, and all that's said of it or of a safe skip, is true 
 ) {
   set_time_limit(120s)
   choice = Choice { trap: each(Trap.all), seed, scale }
-  history = choice.history()
-  owed = disk.accounts().map(account => history.committed_balance(account))
+  owed = owed_balances(choice.history())
   var database = choice.crashed_disk(), rng = random.new(seed)
   if each(false, true) { database = after_any_outage(database, edit rng) }
   for _ in 0..6 {

@@ -1,6 +1,7 @@
 import codec
-import random { Rng }
+import random
 import ./choice { Choice, Scale }
+import ./disks { owed_balances, safe_writing_steps }
 import ./model
 import ./samples { ana, crashed, update }
 import ./traps { Trap }
@@ -50,32 +51,13 @@ test "such a page is whole if its old checksum fits the new balances" {
   expect disk_left(torn, :redo(1), :redo_page) == with_an_image()
 }
 
-fn safe_writing_steps(database: Database) -> List<Step> {
-  var steps = List<Step>()
-  for lsn in 1..=database.log.size { steps.extend([:redo(lsn), :undo(lsn)]) }
-  steps.filter(step => safety.applies(database, step) and safety.is_safe(database, step))
-}
-
-// A student takes some safe steps, and the power fails during any write of the last.
-pub fn after_any_outage(take database: Database, edit rng: Rng) -> Database {
-  loop {
-    step = rng.choice(safe_writing_steps(database)) else return database
-    if rng.below(4) == 0 {
-      return disk_left(database, step, rng.choice(writes_of(step)) else panic("the step writes"))
-    }
-
-    recovery.apply(edit database, step)
-  }
-}
-
 test "an outage in any write of any safe step leaves the model's disk, and loses nothing" (
   seed: u64,
   scale: Scale,
 ) {
   set_time_limit(120s)
   choice = Choice { trap: each(Trap.all), seed, scale }
-  history = choice.history()
-  owed = disk.accounts().map(account => history.committed_balance(account))
+  owed = owed_balances(choice.history())
   var database = choice.crashed_disk(), rng = random.new(seed)
   for _ in 0..12 {
     steps = safe_writing_steps(database)

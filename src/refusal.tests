@@ -1,6 +1,6 @@
 import random
+import ./disks { after_any_outage }
 import ./exercise
-import ./outage { after_any_outage }
 import ./samples { ana, beto, crashed, update }
 import ./shrink
 import ./traps { Trap }

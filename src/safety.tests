@@ -1,4 +1,5 @@
 import random
+import ./disks { crashed_model }
 import ./model
 import ./samples { ana, beto, crashed, diego, update }
 import ./workload { Fate, Recipe }
@@ -74,8 +75,7 @@ test "every verdict along a random safe walk is the model's" (
   var rng = random.new(seed)
   history = workload.draw(edit rng, Recipe { fates: copy fates[..], tears_page })
   var database = disk.decode(history.crash()), skips = List<Lsn>()
-  var plain =
-    model.read(history.crash(), disk.accounts().map(account => history.committed_balance(account)))
+  var plain = crashed_model(history)
   for _ in 0..8 {
     expect is_safe(database, :done) == plain.is_right()
 

@@ -2,6 +2,7 @@
 import random { Rng }
 import ./choice { Choice }
 import ./disk { Database }
+import ./disks { crashed_model }
 import ./exercise
 import ./model { Model }
 import ./outage { WriteNumber }
@@ -187,10 +188,9 @@ data Walk {
 
 fn Walk.new(trap: Trap, seed: u64, outage: Int? = none) -> Walk {
   history = exercise.generate(trap, seed)
-  owed = disk.accounts().map(account => history.committed_balance(account))
   Walk {
     sitting: Session(Choice { trap, seed, outage: outage.map(number => WriteNumber(number)) }),
-    plain: model.read(history.crash(), owed),
+    plain: crashed_model(history),
     writes_to_outage: outage,
   }
 }

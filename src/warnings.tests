@@ -3,6 +3,7 @@
 import random { Rng }
 import ./choice { Choice, Scale }
 import ./disk
+import ./disks { crashed_model }
 import ./model { Model }
 import ./session { Session }
 import ./student { after, enter, hinted_step }
@@ -77,8 +78,7 @@ data Walk { sitting: Session, plain: Model }
 
 fn Walk.new(choice: Choice) -> Walk {
   history = choice.history()
-  owed = disk.accounts().map(account => history.committed_balance(account))
-  Walk { sitting: Session(choice), plain: model.read(history.crash(), owed) }
+  Walk { sitting: Session(choice), plain: crashed_model(history) }
 }
 
 // Takes any redo or undo that the model finds safe, if there is one.
