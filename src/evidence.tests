@@ -103,7 +103,7 @@ fn Facts.bears_out(self, step: Step, mistake: Mistake) -> Bool {
     :unfinished_rollback => is_kept and not @aborts.is_empty()
     :trusted_torn_commit => is_kept and not @torn_commits.is_empty()
     :trusted_torn_page => @is_torn
-    :skipped_all => false  // No skips stand here. skips.tests has those.
+    :skipped_all => false  // No skips stand here. walk.tests checks those.
   }
 }
 

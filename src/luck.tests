@@ -1,6 +1,11 @@
-// Steps that are only safe by luck. skips.tests checks these cautions against the model.
+// Steps that are only safe by luck, and the cautions that they get.
+import random
 import ./choice { Choice }
+import ./outage
+import ./recovery
 import ./student { after, enter }
+import ./traps { Trap }
+import ./walk { Walk }
 
 // The outage has torn page A, whose only image is record 10.
 test "skipping a torn page's only image gets a caution, which isn't repeated" {
@@ -49,4 +54,52 @@ test "what it lacks may be the student's own compensation" {
     "Safe. Camila goes from 760 to 800, and page A is stamped 1. That was lucky: its",
     "stamp already covered record 1. It now lacks record 2.",
   ]
+}
+
+// For each of the book's writes, the power fails there, and the student then skips every record
+// twice, in a random order. Returns the number of cautions.
+fn skip_all_after_each_outage(trap: Trap, seed: u64) -> Int {
+  book = recovery.textbook_steps(Choice { trap, seed }.crashed_disk())
+  var rng = random.new(seed), cautions = 0
+  for number in 1..=book.sum(step => outage.writes_of(step).size) {
+    var walk = Walk(Choice { trap, seed, outage: number })
+    for step in book {
+      if step is :redo(lsn) { walk.redo(lsn) }
+      if step is :undo(lsn) { walk.undo(lsn) }
+      if walk.has_lost_power() { break }
+    }
+
+    var records = List.filled_by(2 * walk.plain.log.size, index => 1 + index / 2)
+    rng.shuffle(edit records)
+    for lsn in records { walk.skip(lsn) }
+    cautions += walk.cautions
+  }
+
+  cautions
+}
+
+test "a skip gets a caution exactly when it takes a torn page's last way that needs no luck" (
+  seed: u64,
+) {
+  set_time_limit(120s)
+  _ = skip_all_after_each_outage(each(Trap.torn_page, Trap.perfect_storm), seed)
+}
+
+test "those sittings do come to rely on luck" {
+  set_time_limit(120s)
+  var cautions = 0
+  for seed in 0..20 {
+    cautions += skip_all_after_each_outage(:torn_page, u64(seed))
+  }
+
+  expect cautions > 0
+}
+
+test "a write gets a caution exactly when it's lucky, with all that its page then lacks" (
+  seed: u64,
+) {
+  set_time_limit(120s)
+  var rng = random.new(seed)
+  var walk = Walk(Choice { trap: each(Trap.all), seed, outage: 1 + rng.below(40) })
+  for _ in 0..40 { walk.write_anything_safe(edit rng) }
 }

@@ -1,6 +1,9 @@
-// The marks in the log table. skips.tests checks them against the model.
+// These tests go by the marks that `show` prints.
+import random
 import ./choice { Choice }
 import ./student { after }
+import ./traps { Trap }
+import ./walk { Walk }
 
 // What `show` marks after these lines, as in "6 undone".
 fn marks_after(choice: Choice, lines: [Str]) -> List<Text> {
@@ -32,4 +35,28 @@ test "an outage forgets an undo whose mark wasn't showing" {
 // Records 1 and 3 are both images of page B.
 test "an image isn't marked redone once its page is wound back past it" {
   expect marks_after(Choice { trap: :torn_page, seed: 4 }, ["redo 3", "redo 1"]) == ["1 redone"]
+}
+
+test "show marks just the skips that stand, unless they're marked redone or undone" (seed: u64) {
+  set_time_limit(120s)
+  var walk = Walk(Choice { trap: each(Trap.all), seed }), rng = random.new(seed)
+  for _ in 0..50 {
+    walk.take_any_step(edit rng)
+    walk.check_marks()
+  }
+}
+
+test "every mark is true of the disk, however often its page is wound back" (seed: u64) {
+  set_time_limit(120s)
+  var rng = random.new(seed)
+  var walk = Walk(Choice { trap: each(Trap.all), seed, outage: 1 + rng.below(40) })
+  for _ in 0..50 {
+    if rng.below(3) == 0 {
+      walk.take_any_step(edit rng)
+    } else {
+      walk.write_anything_safe(edit rng)
+    }
+
+    walk.check_marks()
+  }
 }

@@ -5,6 +5,8 @@ import ./shrink
 import ./student { enter }
 import ./traps { Trap }
 import ./view
+import ./walk { Walk }
+import ./model
 
 fn sitting(take database: disk.Database) -> Session {
   require database.pages.all(page => page.stamp <= database.log.size)
@@ -329,4 +331,28 @@ test "a shrunken exercise that lacks no change doesn't say that it lacks some" {
   var session = Session(Choice { trap: :already_written, seed: 7, scale: :small(none) })
   expect session.respond("done").starts_with("Recovered.")
   expect not session.opening().contains("didn't")
+}
+
+test "every reply is the model's, and no page ever needs a record whose skip stands" (seed: u64) {
+  set_time_limit(120s)
+  var walk = Walk(Choice { trap: each(Trap.all), seed }), rng = random.new(seed)
+  for _ in 0..50 {
+    walk.take_any_step(edit rng)
+    for page in 0..3 { expect model.can_make_right(walk.plain, page, walk.standing) }
+  }
+
+  expect walk.reply_to("done").starts_with("Recovered.") == walk.plain.is_right()
+}
+
+test "the same holds through an outage, which ends every skip" (seed: u64) {
+  set_time_limit(120s)
+  var rng = random.new(seed)
+  var walk = Walk(Choice { trap: each(Trap.all), seed, outage: 1 + rng.below(12) })
+  for _ in 0..120 {
+    walk.take_any_step(edit rng)
+    for page in 0..3 { expect model.can_make_right(walk.plain, page, walk.standing) }
+    walk.check_marks()
+  }
+
+  expect walk.reply_to("done").starts_with("Recovered.") == walk.plain.is_right()
 }
