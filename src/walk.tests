@@ -13,6 +13,7 @@ import ./student { spaced_once }
 pub data Walk {
   sitting: Session,
   plain: Model,
+  is_trimmed: Bool,
   standing: List<Int> = [],
   redos: List<Int> = [],  // The accepted ones since any outage, in order.
   undos: List<Int> = [],
@@ -24,6 +25,7 @@ pub fn Walk.new(choice: Choice) -> Walk {
   Walk {
     sitting: Session(choice),
     plain: crashed_model(choice.history()),
+    is_trimmed: choice.scale == :trimmed,
     writes_to_outage: choice.outage.map(number => Int(number)),
   }
 }
@@ -44,7 +46,11 @@ fn Walk.start_again(edit self, reply: Str) {
   @undos.clear()
 }
 
-pub fn Walk.reply_to(edit self, line: Str) -> Text { spaced_once(@sitting.respond(line)) }
+// With `--trim`, a reply may end with the log table, which is for trimmed.tests to check.
+pub fn Walk.reply_to(edit self, line: Str) -> Text {
+  reply = spaced_once(@sitting.respond(line))
+  if @is_trimmed { reply.cut_text(" # checksum").0 } else { reply }
+}
 
 pub fn Walk.skip(edit self, lsn: Int) {
   reply = @reply_to("skip {lsn}")
@@ -222,12 +228,14 @@ pub fn Walk.check_marks(edit self) {
   expect @marked("skipped") == @standing.filter(lsn => not redone.has(lsn) and not undone.has(lsn))
 }
 
-// Few steps in take_any_step are accepted writes, so it seldom gets as far as winding a page back.
+// Takes any redo or undo that the model finds safe, if there is one. Few steps in take_any_step are
+// accepted writes, so that seldom gets as far as winding a page back.
 pub fn Walk.write_anything_safe(edit self, edit rng: Rng) {
-  var records = List.filled_by(@plain.log.size, index => index + 1)
-  rng.shuffle(edit records)
-  for lsn in records {
-    if model.safe_undo(@plain, lsn) is not none { return @undo(lsn) }
-    if model.safe_redo(@plain, lsn) is not none { return @redo(lsn) }
+  var writes = List<(Int, Bool)>()
+  for lsn in 1..=@plain.log.size { writes.extend([(lsn, false), (lsn, true)]) }
+  rng.shuffle(edit writes)
+  for (lsn, is_undo) in writes {
+    if is_undo and model.safe_undo(@plain, lsn) is not none { return @undo(lsn) }
+    if not is_undo and model.safe_redo(@plain, lsn) is not none { return @redo(lsn) }
   }
 }

@@ -3,12 +3,12 @@
 import random { Rng }
 import ./choice { Choice, Scale }
 import ./disk
-import ./disks { crashed_model }
 import ./model { Model }
 import ./session { Session }
 import ./student { after, enter, hinted_step }
 import ./traps { Trap }
 import ./tutor
+import ./walk { Walk }
 
 const by_the_book = "By the book, every uncommitted update is redone if missing, and then undone."
 
@@ -73,27 +73,6 @@ test "a hint gives the book's next step where done would get a warning" {
   expect finish(edit sitting).is_empty() and sitting.closing() == "No mistakes, with 2 hints.\n"
 }
 
-// A sitting, beside the model's disk.
-data Walk { sitting: Session, plain: Model }
-
-fn Walk.new(choice: Choice) -> Walk {
-  history = choice.history()
-  Walk { sitting: Session(choice), plain: crashed_model(history) }
-}
-
-// Takes any redo or undo that the model finds safe, if there is one.
-fn Walk.wander(edit self, edit rng: Rng) {
-  var moves = List<(Text, Model)>()
-  for lsn in 1..=@plain.log.size {
-    if model.safe_redo(@plain, lsn) is some(next) { moves.push(("redo {lsn}", next)) }
-    if model.safe_undo(@plain, lsn) is some(next) { moves.push(("undo {lsn}", next)) }
-  }
-
-  (line, next) = rng.choice(moves) else return
-  expect @sitting.respond(line).starts_with("Safe.")
-  @plain = next
-}
-
 // Makes the new write and crashes the model, and tells what happened if it spoiled a balance.
 fn what_would_happen(plain: Model, page: Int, edit rng: Rng) -> Text? {
   later = model.after_a_new_write(plain, page, rng.below(3), 1 + rng.below(99))
@@ -134,7 +113,7 @@ test "wherever a student finishes, they're told just what a new write and a cras
       expect finisher.is_clean_pass()
     }
 
-    walk.wander(edit rng)
+    walk.write_anything_safe(edit rng)
   }
 }
 
@@ -145,8 +124,8 @@ test "from anywhere, hints say done as soon as it would get no warning, and get 
   set_time_limit(120s)
   var walk = Walk(Choice { trap: each(Trap.all), seed, scale }), rng = random.new(seed)
   for _ in 0..rng.below(15) {
-    walk.wander(edit rng)
-    _ = walk.sitting.respond("skip {1 + rng.below(walk.plain.log.size)}")
+    walk.write_anything_safe(edit rng)
+    walk.skip(1 + rng.below(walk.plain.log.size))
   }
 
   // No record needs more than a redo and an undo.
