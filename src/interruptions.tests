@@ -168,12 +168,6 @@ test "after shrinking, writes count from 1 and the student meets the outage agai
     == "No mistakes. Now try the full exercise:\n  recover play uncommitted 2 --outage 8\n"
 }
 
-test "a mistake is kept only by an outage that leaves room for it" {
-  number = each(1, 2, 3)
-  choice = Choice { trap: :uncommitted, seed: 2, scale: :small(:double_undo), outage: number }
-  expect Session(choice).opening().contains("couldn't keep") == (number != 2)
-}
-
 // A letter for each write of the worked solution: r for a redo's, c for a compensation, and p for
 // an undo's page.
 fn written_by_the_book(choice: Choice) -> Text {

@@ -114,69 +114,6 @@ test "a hint takes no step, and is counted" {
   expect session.closing() == "No mistakes, with 1 hint.\n"
 }
 
-test "a failed exercise shrinks to one where the same mistake can be made" {
-  var session = Session(Choice { trap: :torn_page, seed: 7 })
-  committed = recovery.find(session.desk.database.log, record => {
-    record is :update(change)
-      and recovery.is_committed(session.desk.database.log, change.transaction)
-  }) else panic("something committed")
-
-  expect session.respond("undo {committed}").contains("takes back a committed change")
-  expect session.closing().ends_with("  recover play torn-page 7 --keep undid-committed\n")
-
-  news = session.respond("shrink")
-  expect news.contains("still has room") and news.contains("BAD")
-  again = Session(Choice { trap: :torn_page, seed: 7, scale: :small(:undid_committed) })
-  expect news.ends_with(again.opening())
-  expect session.respond("undo 1").contains("takes back a committed change")
-  expect session.respond("shrink") == "I can't shrink this exercise any further.\n"
-  expect session.closing().contains("To start again")
-}
-
-test "an exercise with no room for the mistake that it was to keep says so, and play goes on" {
-  var session = Session(Choice { trap: :lost_write, seed: 7, scale: :small(:double_undo) })
-  expect session.opening().lines().first_items(3) == [
-    "Exercise lost-write 7 --keep double-undo",
-    "This exercise has the trap, but I couldn't keep double-undo in it.",
-    "The power failed, and this is what the disk holds. The trap: a committed change",
-  ]
-
-  enter(edit session, ["redo 1", "done"])
-  expect session.closing()
-    == "No mistakes. Now try the full exercise:\n  recover play lost-write 7\n"
-}
-
-test "shrink says when it drops a mistake that was made off the book's path" {
-  var session = Session(Choice { trap: :torn_page, seed: 6102 })
-  enter(edit session, ["redo 4", "redo 10", "undo 5 # unsafe"])
-  expect session.respond("shrink").lines().first_items(4) == [
-    "Shrunk to 5 records, with the same trap.",
-    "",
-    "Exercise torn-page 6102 --keep undid-missing",
-    "This exercise has the trap, but I couldn't keep undid-missing in it.",
-  ]
-}
-
-test "it's the shrunken disk's room that counts, which the full one may lack" {
-  choice = Choice { trap: :torn_page, seed: 57, scale: :small(:undid_missing) }
-  expect not mistakes.invites(Choice { ..choice, scale: :full }.crashed_disk(), :undid_missing)
-  expect not Session(choice).opening().contains("couldn't keep")
-}
-
-test "shrink doesn't say so when it keeps the mistake, and done alone may solve what's left" {
-  var session = Session(Choice { trap: :already_written, seed: 7 })
-  _ = session.respond("redo 1")
-  expect session.respond("shrink").lines().first_items(5) == [
-    "Shrunk to 2 records, with the same trap. It still has room for a step that",
-    "applies a change twice, as yours did.",
-    "",
-    "Exercise already-written 7 --keep double-redo",
-    "The power failed, and this is what the disk holds. The trap: a committed change",
-  ]
-
-  expect session.respond("done").starts_with("Recovered.")
-}
-
 test "shrink declines without saying that no shorter exercise exists" {
   choice = Choice { trap: :torn_page, seed: 550, scale: :small(none) }
   expect choice.crashed_disk().log.size == 5

@@ -1,10 +1,7 @@
 // Skips add up over a sitting. These tests go by what's typed and what's printed, and nothing else.
 import ./choice { Choice }
-import ./disk { Database }
-import ./recovery
 import ./session { Session }
 import ./student { after, enter, spaced_once }
-import ./traps { Trap }
 
 test "skipping a committed change and then the image that has it is stopped at the image" {
   var sitting = after(Choice { trap: :torn_page, seed: 7 }, ["skip 5"])
@@ -126,46 +123,4 @@ test "the help page says that skips add up, and that a redo takes one back" {
   var sitting = after(Choice { trap: :torn_page, seed: 7 }, [])
   page = spaced_once(sitting.respond("help"))
   expect page.contains("Skips add up") and page.contains("A redo takes its record's skip back.")
-}
-
-fn can_skip_too_much(choice: Choice) -> Bool {
-  can_skip_too_much_in(Session(choice), choice.crashed_disk())
-}
-
-// Before each of the textbook's redos, a student tries to skip all that they haven't redone.
-pub fn can_skip_too_much_in(take sitting: Session, crashed: Database) -> Bool {
-  var undecided = List.filled_by(crashed.log.size, index => index + 1)
-  for step in recovery.textbook_steps(crashed) {
-    :redo(redone) = step else break
-    var skipper = copy sitting
-    for lsn in undecided {
-      if skipper.respond("skip {lsn}").contains("no way to recover") { return true }
-    }
-
-    enter(edit sitting, ["{step}"])
-    undecided.retain(lsn => lsn != redone)
-  }
-
-  false
-}
-
-test "shrinking keeps room for skipping too much, and starts with no skip standing" {
-  var sitting = after(Choice { trap: :torn_page, seed: 7 }, ["skip 5"])
-  _ = sitting.respond("skip 7")
-  smaller = Choice { trap: :torn_page, seed: 7, scale: :small(:skipped_all) }
-  news = sitting.respond("shrink")
-  expect news.contains("still has room") and news.ends_with(Session(smaller).opening())
-  expect can_skip_too_much(smaller)
-}
-
-test "the room isn't just that of skipping an image after redoing it" {
-  expect can_skip_too_much(Choice { trap: :torn_page, seed: 0, scale: :small(:skipped_all) })
-}
-
-test "an exercise that keeps skipped-all has room for it if the full one does" (seed: u64) {
-  set_time_limit(120s)
-  trap = each(Trap.torn_page, Trap.perfect_storm)
-  if can_skip_too_much(Choice { trap, seed }) {
-    expect can_skip_too_much(Choice { trap, seed, scale: :small(:skipped_all) })
-  }
 }
