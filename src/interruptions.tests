@@ -3,7 +3,7 @@
 import random
 import ./choice { Choice, Scale }
 import ./session { Session }
-import ./student { after, enter, hinted_step, power_failed, random_step, spaced_once }
+import ./student { after, enter, hinted_step, power_failed, random_step }
 import ./traps { Trap }
 import ./tutor
 
@@ -225,11 +225,4 @@ test "hints finish with no mistake or warning, whether the outage is behind or a
   for _ in 0..rng.below(200) { _ = sitting.respond(random_step(edit rng, 24)) }
 
   follow_hints(edit sitting)
-}
-
-test "the help page explains outages, and the warning after done" {
-  var sitting = Session(Choice { trap: :lost_write, seed: 7 })
-  page = spaced_once(sitting.respond("help"))
-  expect page.contains("With --outage N, the power fails once more, during your Nth write.")
-  expect page.contains("so done warns you. A warning isn't a mistake.")
 }

@@ -3,9 +3,19 @@ import random
 import ./choice { Choice }
 import ./outage
 import ./recovery
+import ./samples
+import ./session { sitting_at }
 import ./student { after, enter }
 import ./traps { Trap }
 import ./walk { Walk }
+
+test "a step that mends a torn page by luck is accepted, with a warning" {
+  var database = samples.torn_page()
+  database.pages[0].balances = [500, 525, 500]
+  var session = sitting_at(database)
+  expect session.respond("redo 3").contains("lucky")
+  expect session.respond("done").starts_with("Recovered.")
+}
 
 // The outage has torn page A, whose only image is record 10.
 test "skipping a torn page's only image gets a caution, which isn't repeated" {

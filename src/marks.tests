@@ -1,7 +1,9 @@
 // These tests go by the marks that `show` prints.
 import random
 import ./choice { Choice }
-import ./student { after }
+import ./samples
+import ./session { sitting_at }
+import ./student { after, enter }
 import ./traps { Trap }
 import ./walk { Walk }
 
@@ -30,6 +32,14 @@ test "an update that's redone after its undo is marked so, until its compensatio
 test "an outage forgets an undo whose mark wasn't showing" {
   choice = Choice { trap: :uncommitted, seed: 1, scale: :small(none), outage: 4 }
   expect marks_after(choice, ["undo 1", "redo 1", "redo 2 # outage", "redo 2"]) == ["2 redone"]
+}
+
+test "redoing an image reopens the decisions after it" {
+  var session = sitting_at(samples.torn_page())
+  enter(edit session, ["redo 1", "redo 2", "redo 3"])
+  expect session.respond("show").count("<- redone") == 3
+  expect session.respond("redo 1") == "Safe. Page A now matches its image, and is stamped 1.\n"
+  expect session.respond("show").count("<- redone") == 1
 }
 
 // Records 1 and 3 are both images of page B.

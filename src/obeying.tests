@@ -4,7 +4,7 @@ import ./choice { Choice, Scale }
 import ./model { Model }
 import ./outage { WriteNumber }
 import ./session { Session }
-import ./student { disk_on_show, enter, random_step, spaced_once }
+import ./student { enter, model_on_show, random_step, spaced_once }
 import ./traps { Trap }
 
 test "done says what has to be redone before the redo that it calls for" {
@@ -78,7 +78,7 @@ fn obey_until_recovered(take sitting: Session) {
     reply = spaced_once(sitting.respond("done"))
     if reply.starts_with("Recovered.") { return }
 
-    plain = model.read(disk_on_show(edit sitting).encode(), [])
+    plain = model_on_show(edit sitting)
     for line in steps_called_for(sitting, plain, reply) {
       verdict = sitting.respond(line)
       expect verdict.starts_with("Safe")

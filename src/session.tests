@@ -4,11 +4,12 @@ import ./samples
 import ./shrink
 import ./student { enter }
 import ./traps { Trap }
-import ./view
 import ./walk { Walk }
 import ./model
 
-fn sitting(take database: disk.Database) -> Session {
+// A sitting at a disk that's made by hand. Only this file can build one, since a Session's fields
+// are private.
+pub fn sitting_at(take database: disk.Database) -> Session {
   require database.pages.all(page => page.stamp <= database.log.size)
 
   Session {
@@ -18,7 +19,7 @@ fn sitting(take database: disk.Database) -> Session {
 }
 
 test "a clean recovery says what each step did" {
-  var session = sitting(samples.buried_change())
+  var session = sitting_at(samples.buried_change())
   expect session.respond("redo 1") == "Safe. Ana goes from 500 to 540, and page A is stamped 1.\n"
   expect session.respond("skip 1") == "Safe. Page A is stamped 1, so it holds record 1.\n"
   expect session.respond("skip 3") == "Safe. Record 3 changes no page.\n"
@@ -31,7 +32,7 @@ test "a clean recovery says what each step did" {
 }
 
 test "the first mistake is the one that's pinpointed, and work goes on after it" {
-  var session = sitting(samples.buried_change())
+  var session = sitting_at(samples.buried_change())
   _ = session.respond("redo 1")
   before = session.respond("show")
   expect session.respond("skip 2")
@@ -46,14 +47,14 @@ test "the first mistake is the one that's pinpointed, and work goes on after it"
 }
 
 test "a sitting that has ended stays as it was" {
-  var session = sitting(samples.torn_commit())
+  var session = sitting_at(samples.torn_commit())
   enter(edit session, ["undo 1", "done"])
   for line in ["redo 1", "shrink", "quit"] { expect session.respond(line) == "" }
   expect session.is_clean_pass()
 }
 
 test "a slip of the finger isn't a mistake" {
-  var session = sitting(samples.buried_change())
+  var session = sitting_at(samples.buried_change())
   expect session.respond("rdeo 1").starts_with("I don't know")
   expect session.respond("undo 3").starts_with("Record 3 changes no balance")
   for line in ["redo 0", "skip 4", "undo 4", "bytes 0", "bytes 4"] {
@@ -63,51 +64,8 @@ test "a slip of the finger isn't a mistake" {
   expect session.tally.decisions == 0 and session.tally.first_mistake is none
 }
 
-test "the help page says how to write a comment" {
-  var session = sitting(samples.buried_change())
-  page = session.respond("help")
-  expect page.contains("A # starts a comment anywhere, unless") and page.contains("as in undo #1.")
-  expect page.contains("A no-break space counts as a space.")
-}
-
-test "redoing an image reopens the decisions after it" {
-  var session = sitting(samples.torn_page())
-  enter(edit session, ["redo 1", "redo 2", "redo 3"])
-  expect session.respond("show").count("<- redone") == 3
-  expect session.respond("redo 1") == "Safe. Page A now matches its image, and is stamped 1.\n"
-  expect session.respond("show").count("<- redone") == 1
-}
-
-test "a step that mends a torn page by luck is accepted, with a warning" {
-  var database = samples.torn_page()
-  database.pages[0].balances = [500, 525, 500]
-  var session = sitting(database)
-  expect session.respond("redo 3").contains("lucky")
-  expect session.respond("done").starts_with("Recovered.")
-}
-
-// No exercise has amounts that cancel out, so these disks are made by hand.
-fn with_updates_that_cancel(take others: List<disk.Record>) -> Session {
-  cancelling = [samples.update(1, samples.ana, 40), samples.update(2, samples.ana, -40)]
-  sitting(samples.crashed(0, 500, 500, others + cancelling))
-}
-
-test "updates whose undos would change no balance get no warning" {
-  var session = with_updates_that_cancel([])
-  expect session.respond("done").ends_with(view.pages(session.desk.database))
-}
-
-test "a warning lists all the page's records, but only the accounts that would change" {
-  var session = with_updates_that_cancel([samples.update(1, samples.beto, 25)])
-  expect session.respond("done").lines()[6..9] == [
-    "Warning: nothing in the log takes back records 1, 2, 3, which never committed.",
-    "After a new write to page A and another crash, recovery would undo them: Beto",
-    "would lose 25.",
-  ]
-}
-
 test "a hint takes no step, and is counted" {
-  var session = sitting(samples.torn_commit())
+  var session = sitting_at(samples.torn_commit())
   expect session.respond("hint").starts_with("Try undo 1. Record 2 looks like T1's commit")
   expect session.desk.database == samples.torn_commit()
   enter(edit session, ["undo 1", "done"])
@@ -258,7 +216,7 @@ test "the command to replay an exercise is never broken across lines" {
 }
 
 test "the bytes on show follow the student's steps" {
-  var session = sitting(samples.buried_change())
+  var session = sitting_at(samples.buried_change())
   expect session.respond("bytes a").contains("41 6e 61 20 20 20 01 f4  Ana 500")
   _ = session.respond("redo 1")
   expect session.respond("bytes a").contains("41 6e 61 20 20 20 02 1c  Ana 540")

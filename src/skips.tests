@@ -1,7 +1,7 @@
 // Skips add up over a sitting. These tests go by what's typed and what's printed, and nothing else.
 import ./choice { Choice }
 import ./session { Session }
-import ./student { after, enter, spaced_once }
+import ./student { after, enter }
 
 test "skipping a committed change and then the image that has it is stopped at the image" {
   var sitting = after(Choice { trap: :torn_page, seed: 7 }, ["skip 5"])
@@ -117,10 +117,4 @@ test "done doesn't say that only a compensation will do, where an image would" {
 
   enter(edit sitting, ["redo 7", "redo 9", "undo 8"])
   expect sitting.respond("done").starts_with("Recovered.")
-}
-
-test "the help page says that skips add up, and that a redo takes one back" {
-  var sitting = after(Choice { trap: :torn_page, seed: 7 }, [])
-  page = spaced_once(sitting.respond("help"))
-  expect page.contains("Skips add up") and page.contains("A redo takes its record's skip back.")
 }

@@ -3,6 +3,7 @@ import codec
 import random { Rng }
 import ./choice { Choice }
 import ./disk { Database }
+import ./model { Model }
 import ./session { Session }
 
 pub const power_failed =
@@ -50,4 +51,9 @@ pub fn disk_on_show(edit sitting: Session) -> Database {
   }
 
   disk.decode(bytes)
+}
+
+// The model of that disk, which doesn't know what anyone is owed.
+pub fn model_on_show(edit sitting: Session) -> Model {
+  model.read(disk_on_show(edit sitting).encode(), [])
 }

@@ -1,10 +1,9 @@
 // Sittings with `--trim`. These tests go by what's typed and what's printed.
 import random
 import ./choice { Choice }
-import ./model { Model }
 import ./outage { WriteNumber }
 import ./session { Session }
-import ./student { disk_on_show, enter, hinted_step, random_step, spaced_once }
+import ./student { enter, hinted_step, model_on_show, random_step, spaced_once }
 import ./traps { Trap }
 
 fn trimmed(trap: Trap, seed: u64, fails_in: WriteNumber? = none) -> Session {
@@ -139,13 +138,11 @@ fn check_reply(reply: Str, untrimmed: Str, left_out: [Int]) {
   expect log_table(reply).map(row => spaced_once(row)) == expected.map(row => spaced_once(row))
 }
 
-fn model_of(edit sitting: Session) -> Model { model.read(disk_on_show(edit sitting).encode(), []) }
-
 // Types the same random lines with and without `--trim`. Returns whether any row came back.
 fn play_side_by_side(trap: Trap, seed: u64, fails_in: WriteNumber?) -> Bool {
   var sitting = trimmed(trap, seed, fails_in), rng = random.new(seed), has_come_back = false
   var untrimmed = Session(Choice { trap, seed, outage: fails_in })
-  var left_out = model_of(edit untrimmed).finished(), seen = row_numbers(sitting.opening())
+  var left_out = model_on_show(edit untrimmed).finished(), seen = row_numbers(sitting.opening())
   check_reply(sitting.opening(), untrimmed.opening(), left_out)
 
   var turn = 0
@@ -163,7 +160,7 @@ fn play_side_by_side(trap: Trap, seed: u64, fails_in: WriteNumber?) -> Bool {
     var expected = untrimmed.respond(line)
     if sitting.status == :playing {
       expect sitting.respond("bytes") == untrimmed.respond("bytes")
-      finished = model_of(edit untrimmed).finished()
+      finished = model_on_show(edit untrimmed).finished()
       if not left_out.all(transaction => finished.has(transaction)) {
         left_out.retain(transaction => finished.has(transaction))
         has_come_back = true

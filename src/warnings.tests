@@ -4,10 +4,12 @@ import random { Rng }
 import ./choice { Choice, Scale }
 import ./disk
 import ./model { Model }
-import ./session { Session }
-import ./student { after, enter, hinted_step }
+import ./samples
+import ./session { Session, sitting_at }
+import ./student { after, disk_on_show, enter, hinted_step }
 import ./traps { Trap }
 import ./tutor
+import ./view
 import ./walk { Walk }
 
 const by_the_book = "By the book, every uncommitted update is redone if missing, and then undone."
@@ -61,6 +63,27 @@ test "a warning gives an account's net amount, and comes only once done is accep
   ]
 
   expect sitting.closing().starts_with("Finished, with 1 unsafe step. The first was step 2, done,")
+}
+
+// No exercise has amounts that cancel out, so these disks are made by hand.
+fn with_updates_that_cancel(take others: List<disk.Record>) -> Session {
+  cancelling = [samples.update(1, samples.ana, 40), samples.update(2, samples.ana, -40)]
+  sitting_at(samples.crashed(0, 500, 500, others + cancelling))
+}
+
+test "updates whose undos would change no balance get no warning" {
+  var session = with_updates_that_cancel([])
+  pages = view.pages(disk_on_show(edit session))
+  expect session.respond("done").ends_with(pages)
+}
+
+test "a warning lists all the page's records, but only the accounts that would change" {
+  var session = with_updates_that_cancel([samples.update(1, samples.beto, 25)])
+  expect session.respond("done").lines()[6..9] == [
+    "Warning: nothing in the log takes back records 1, 2, 3, which never committed.",
+    "After a new write to page A and another crash, recovery would undo them: Beto",
+    "would lose 25.",
+  ]
 }
 
 test "a hint gives the book's next step where done would get a warning" {
