@@ -1,11 +1,11 @@
 import random
 import ./exercise
+import ./model
 import ./samples
 import ./shrink
 import ./student { enter }
 import ./traps { Trap }
 import ./walk { Walk }
-import ./model
 
 // A sitting at a disk that's made by hand. Only this file can build one, since a Session's fields
 // are private.

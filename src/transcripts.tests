@@ -451,3 +451,11 @@ test "an image loses its mark when its page is wound back past it" with scenario
     """
   check_run("play torn-page 4", ["redo 3", "redo 1", "show"], 1, printed)
 }
+
+const readme: Str = embed "../README.md"
+
+test "the exercise in README.md runs as it's shown" with scenarios {
+  (_, some(example)) = readme.cut_text("```console\n$ recover ") else panic("there's an example")
+  (arguments, some(printed)) = example.cut_text("\n```").0.cut('\n') else panic("it has output")
+  check_run(arguments, printed.lines().filter_map(line => line.strip_prefix("> ")), 1, printed)
+}
