@@ -9,11 +9,14 @@ pub type WriteNumber = Int where 1 <= it <= 99
 
 pub type Write = redo_page | compensation | undo_page
 
+const redo_writes: List<Write> = [:redo_page]
+const undo_writes: List<Write> = [:compensation, :undo_page]
+
 // The writes that a step makes if it's accepted, in order.
-pub fn writes_of(step: Step) -> List<Write> {
+pub fn writes_of(step: Step) -> [Write] {
   match step {
-    :redo(_) => [:redo_page]
-    :undo(_) => [:compensation, :undo_page]
+    :redo(_) => redo_writes
+    :undo(_) => undo_writes
     :skip(_) | :done => []
   }
 }

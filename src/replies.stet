@@ -147,6 +147,8 @@ fn invitation(words: Str, choice: Choice) -> Text { "{words}:\n  recover play {c
 
 // Breaks a paragraph into lines. The first starts with `lead`, and the rest line up under it.
 fn wrapped(paragraph: Str, lead: Str = "") -> Text {
+  if lead.size + paragraph.size <= line_width { return "{lead}{paragraph}\n" }
+
   var text = ""
   for index, line in wrapping.at_spaces(
     paragraph,
