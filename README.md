@@ -108,13 +108,13 @@ A `#` starts a comment, unless it's the sign before a record's number, as in `un
 
 These things are **proved**:
 
-- A redo, a skip, or the undo of an update that needs one is accepted exactly when it's safe. Any other undo is refused, if its amount isn't zero. A refused step changes neither the disk nor your skips.
+- A redo, a skip, or the undo of an update that needs one is accepted exactly when it's safe. The undo of any other change is refused, unless its amount is zero. A refused step changes neither the disk nor your skips.
 - There's always a way to finish without redoing a record whose skip stands. `done` is accepted exactly when no page is torn and the balances are the book's, and it warns you if one new update and a crash would spoil them.
 - The exit code of `play`, the count of unsafe steps and the first of them follow from the verdicts.
 - A mark that's chosen for a record is true of the disk, and `--trim` never picks a transaction that the book would redo or undo.
 - An outage comes once, in the step that makes write N, and loses no record. Neither it nor `--trim` changes the disk that you start with.
 
-These are **checked on every call**, and the proofs above rely on that:
+These are **checked on every call**, and some of the proofs above rely on that:
 
 - Each exercise has its trap, and recovers to the opening balances plus the committed changes. A shrunken one is shorter, and keeps room for your mistake if the full one started with any.
 - No accepted step or outage changes what the disk would recover to.
